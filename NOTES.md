@@ -1,0 +1,22 @@
+# Notes
+
+## Open questions about the spec
+- **Who reads a message?** The spec doesn't say. Here a message goes to the readers of its topic,
+  and a connection reads one topic, so a flood on one topic can't push out another's messages. A
+  client that wants two topics opens two connections, each with its own allowance.
+- **May a publisher overrun a reader?** Here it may. Publishers never wait for readers, and a new
+  message counts toward a reader's "whole backlog". So a flood, or one message that's larger than a
+  reader's allowance, can cost that reader its backlog or its connection.
+- **Who is a client?** The spec has no sign-in, so anyone who can connect may publish, subscribe and
+  see everyone's charges.
+
+## Rules that must always hold
+1. The charges add up exactly to the pages in use.
+2. A page is freed when its last reader lets go, and no sooner.
+3. If I could afford my whole backlog alone, I never lose a message because of someone else.
+4. I'm never charged more than my allowance, and the allowances never add up to more than the pool,
+   so nobody can use up the memory that I was promised.
+5. I only lose anything when I can't pay, and then in the way that I chose: my oldest messages, or
+   my connection.
+6. I get my messages whole, once and in order, and I'm told how many I lost.
+7. A message is stored once, and its cost is divided equally among those who have yet to read it.
