@@ -1,0 +1,60 @@
+// Handles one connection: it reads each command, runs it, and sends the reply.
+import net
+import tasks
+import server/listener { Connection }
+import ./broker { Allowance, Broker, ReaderId }
+import ./protocol
+
+pub shared port Hub = Broker { subscribe, leave }
+
+const request_timeout = 60s
+
+pub fn options(max_clients: Int) -> listener.Options {
+  listener.Options {
+    max_connections: max_clients,
+    read_timeout: request_timeout,
+    shutdown_timeout: 4s,
+    files_per_connection: 0,
+    limits: tasks.Limits { cpu: :per_slice(10s), memory: 1 << 20 },
+  }
+}
+
+// However a connection ends, its Membership is dropped, which gives its allowance back.
+unique type Membership { id: ReaderId } cleanup Hub.leave(id)
+
+pub fn handle_connection(edit connection: Connection) {
+  var membership: Membership? = none
+  connection.read_timeout = request_timeout
+  loop {
+    // A reader may be as slow as it can pay for. TCP keepalive drops a dead one.
+    connection.idle_timeout = if membership is none { request_timeout } else { forever }
+    connection.mark_idle()
+    line = connection.read_line(protocol.max_line_size)
+
+    // A bad line closes the connection, since the client may be speaking some other protocol.
+    command = protocol.parse_command(line) else return connection.send("bye bad-command\n")
+    match command {
+      :subscribe(allowance) => connection.send(subscribe(edit membership, allowance))
+    }
+  }
+}
+
+fn subscribe(edit membership: Membership?, allowance: Allowance) -> Text {
+  if membership is not none { return "error already-subscribed\n" }
+  id = Hub.subscribe(allowance) catch refusal { return "error {refusal.code}\n" }
+  membership = Membership { id }
+  "ok reader={id}\n"
+}
+
+// The listener calls this whenever a connection ends, unless handle_connection returned normally.
+pub fn send_goodbye(socket: net.Conn, reason: listener.EndReason) {
+  goodbye = match reason {
+    :full => "bye server-full\n"
+    :idle => "bye idle\n"
+    :draining => "bye shutting-down\n"
+    :too_long => "bye too-long\n"
+    :stopped(_) | :closed | :aborted => return
+  }
+
+  _ = Net.write(socket, goodbye)
+}
