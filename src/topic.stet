@@ -1,0 +1,196 @@
+// One topic: its stored messages, its readers, and what happens to a reader who can't pay.
+import ./billing { Backlog, Bill, Parts, charge_of, is_ascending, parts_per_page }
+import ./pages { Log, Message, Pool, pages_for }
+
+pub const max_pool_pages = 1 << 24  // 64 GiB
+
+pub type Allowance = Int where 1 <= it <= max_pool_pages
+pub type ReaderId = Int
+
+// What a reader gives up when it can't pay: its oldest messages, or its connection.
+pub type Policy = drop | disconnect
+
+pub data Reader {
+  id: ReaderId,
+  allowance: Allowance,
+  policy: Policy,
+  backlog: Backlog = 0,
+  lost: Int = 0,  // how many messages it has lost since it last asked for one
+}
+
+// A reader's next message, if it has one, and how many it lost just before that.
+pub data Delivery { message: List<u8>?, lost: Int }
+
+// The readers are kept in order of their backlogs, as billing needs them.
+pub type Topic { pub readonly readers: List<Reader> = [], log: Log = Log() }
+  claim is_ascending(backlogs(@readers))
+  // The topic holds the pages that someone has yet to read, and no others.
+  claim @log.size() == longest_backlog(@readers)
+  claim everyone_can_pay(@readers)
+
+fn backlogs(readers: [Reader]) -> List<Backlog> { readers.map(reader => reader.backlog) }
+
+fn longest_backlog(readers: [Reader]) -> Backlog { readers.last()?.backlog else 0 }
+
+spec fn everyone_can_pay(readers: [Reader]) -> Bool {
+  every i, reader in readers {
+    charge_of(backlogs(readers), i) <= reader.allowance * parts_per_page
+  }
+}
+
+pub spec fn total_allowance(readers: [Reader]) -> Int { readers.sum(reader => reader.allowance) }
+
+spec fn could_pay_alone(reader: Reader) -> Bool { reader.backlog <= reader.allowance }
+
+// What's promised to a reader, whatever the others do. `before` is the reader as it would be if
+// memory were free.
+spec fn is_treated_fairly(before: Reader, readers: [Reader]) -> Bool {
+  if could_pay_alone(before) { return readers.has(before) }
+  match before.policy {
+    :drop => any reader in readers { reader.id == before.id and reader.policy is :drop }
+    :disconnect => true
+  }
+}
+
+pub fn Topic.new() -> Topic {
+  claim result.readers.is_empty() and result.used_pages() == 0
+
+  Topic {}
+}
+
+pub fn Topic.used_pages(self) -> Size { @log.size() }
+
+// Returns each reader's charge, in the order of `readers`.
+pub fn Topic.charges(self) -> List<Parts> {
+  claim result.size == @readers.size
+  claim result.sum() == @used_pages() * parts_per_page
+  claim every i, charge in result { charge <= @readers[i].allowance * parts_per_page }
+
+  billing.charges(backlogs(@readers))
+}
+
+// A new reader only gets the messages that are published from now on.
+pub fn Topic.join(edit self, edit pool: Pool, id: ReaderId, allowance: Allowance, policy: Policy) {
+  claim @readers.has(Reader { id, allowance, policy })
+  claim every reader in old @readers { is_treated_fairly(reader, @readers) }
+  claim total_allowance(@readers) <= total_allowance(old @readers) + allowance
+  claim pool.size() + @used_pages() == (old pool).size() + (old self).used_pages()
+
+  @readers.push(Reader { id, allowance, policy })
+  settle(edit @readers, edit @log, edit pool)
+}
+
+// It's safe to call this for a reader that has already gone.
+pub fn Topic.leave(edit self, edit pool: Pool, id: ReaderId) {
+  claim every reader in old @readers { reader.id == id or is_treated_fairly(reader, @readers) }
+  claim total_allowance(@readers) <= total_allowance(old @readers)
+  claim pool.size() + @used_pages() == (old pool).size() + (old self).used_pages()
+
+  @readers.retain(reader => reader.id != id)
+  settle(edit @readers, edit @log, edit pool)
+}
+
+pub fn Topic.publish(edit self, edit pool: Pool, message: Message) {
+  require pages_for(message) <= pool.size(), @used_pages() <= max_pool_pages
+  claim every reader in old @readers {
+    is_treated_fairly(Reader { ..reader, backlog: reader.backlog + pages_for(message) }, @readers)
+  }
+
+  claim total_allowance(@readers) <= total_allowance(old @readers)
+  claim pool.size() + @used_pages() == (old pool).size() + (old self).used_pages()
+
+  @log.append(edit pool, message)
+  for edit reader in @readers { reader.backlog += pages_for(message) }
+  settle(edit @readers, edit @log, edit pool)
+}
+
+// Hands a reader its oldest message, which it then stops paying for. Returns none if the reader has
+// been disconnected.
+pub fn Topic.next(edit self, edit pool: Pool, id: ReaderId) -> Delivery? {
+  claim every reader in old @readers { reader.id == id or is_treated_fairly(reader, @readers) }
+  claim total_allowance(@readers) <= total_allowance(old @readers)
+  claim pool.size() + @used_pages() == (old pool).size() + (old self).used_pages()
+
+  at = try @readers.find_where(reader => reader.id == id)
+  edit reader = @readers[at]
+  lost = replace(edit reader.lost, 0)
+  if reader.backlog == 0 { return Delivery { message: none, lost } }
+
+  message = @log.oldest(reader.backlog)
+  reader.backlog -= @log.oldest_pages(reader.backlog)
+  settle(edit @readers, edit @log, edit pool)
+  Delivery { message, lost }
+}
+
+// Every change ends here. Readers who can't pay give something up, which raises the others' shares,
+// and so it goes on until all who are left can pay. Then the pages that nobody holds are freed.
+//
+// A share never falls because someone else lets go. So a reader who can't pay in one round couldn't
+// in a later one, and a round can deal with them all at once.
+fn settle(edit readers: List<Reader>, edit log: Log, edit pool: Pool) {
+  proved require every reader in readers { reader.backlog <= log.size() }
+  claim is_ascending(backlogs(readers)) and everyone_can_pay(readers)
+  claim log.size() == longest_backlog(readers)
+  claim pool.size() + log.size() == (old pool).size() + (old log).size()
+  claim every reader in old readers { is_treated_fairly(reader, readers) }
+  claim total_allowance(readers) <= total_allowance(old readers)
+
+  loop {
+    invariant every reader in readers { reader.backlog <= log.size() }
+    invariant every reader in old readers { is_treated_fairly(reader, readers) }
+    invariant total_allowance(readers) <= total_allowance(old readers)
+
+    readers.sort_by_int(reader => reader.backlog)
+    bills = billing.bills(backlogs(readers))
+    if every i, reader in readers { reader.can_pay(bills[i]) } { break }
+    readers = collect(readers, bills, log)
+  }
+
+  log.keep_only(edit pool, longest_backlog(readers))
+}
+
+// Presents each reader with its bill, and returns those who are left.
+fn collect(readers: [Reader], bills: [Bill], log: Log) -> List<Reader> {
+  require bills.size == readers.size
+  proved require every reader in readers { reader.backlog <= log.size() }
+  proved require every i, reader in readers {
+    if could_pay_alone(reader) { reader.can_pay(bills[i]) }
+  }
+
+  claim every reader in result { reader.backlog <= log.size() }
+  claim every reader in readers { is_treated_fairly(reader, result) }
+  claim total_allowance(result) <= total_allowance(readers)
+
+  var left = List<Reader>()
+  for i, reader in readers {
+    invariant every kept in left { kept.backlog <= log.size() }
+    invariant every done in readers[..i] { is_treated_fairly(done, left) }
+    invariant total_allowance(left) <= total_allowance(readers[..i])
+
+    if reader.can_pay(bills[i]) {
+      left.push(reader)
+    } else if reader.policy is :drop {
+      left.push(reader.trimmed_to_pay(bills[i], log))
+    }
+  }
+
+  left
+}
+
+fn Reader.can_pay(self, bill: Bill) -> Bool { bill.charge(@backlog) <= @allowance * parts_per_page }
+
+// A reader's newer pages have at least as many sharers as its oldest, so dropping them saves it no
+// more than this bill suggests. It may have to drop more in the next round, but never drops too
+// much.
+fn Reader.trimmed_to_pay(take self, bill: Bill, log: Log) -> Reader {
+  require @backlog <= log.size()
+  claim result.id == old @id and result.allowance == old @allowance and result.policy == old @policy
+  claim result.backlog <= old @backlog
+
+  while not @can_pay(bill) {
+    @backlog -= log.oldest_pages(@backlog)
+    @lost += 1
+  }
+
+  self
+}
