@@ -1,10 +1,15 @@
-// The whole of the broker's state: who has been promised how much of the pool.
+// The whole of the broker's state: the pool, and the topics that share it.
+import ./pages { Message, Pool, max_message_pages, pages_for }
+import ./topic {
+  Allowance, Delivery, Policy, Reader, ReaderId, Topic, is_treated_fairly, max_pool_pages,
+  total_allowance,
+}
 
-pub const max_pool_pages = 1 << 24  // 64 GiB
+// A message is stored before its readers are billed for it, so there's room for one beyond the
+// pool.
+const spare_pages = max_message_pages
 
 pub type Pages = Int where 0 <= it <= max_pool_pages
-pub type Allowance = Int where 1 <= it <= max_pool_pages
-pub type ReaderId = Int
 
 // Why a client can't have the allowance that it asked for.
 pub table Refusal     | code: Str {
@@ -13,25 +18,91 @@ pub table Refusal     | code: Str {
 }
 
 pub type Broker {
-  pub readonly pool_pages: Pages,
+  pool_pages: Pages,
   max_allowance: Pages,
-  allowances: Map<ReaderId, Allowance> = Map(),
+  pool: Pool,
+  topics: Map<Text, Topic> = Map(),
   last_id: ReaderId = 0,
 }
   // No page is promised twice.
-  claim @allowances.values().sum() <= @pool_pages
+  claim @topics.entry_list().sum(entry => total_allowance(entry.value.readers)) <= @pool_pages
+  // Every page is free or in a topic's log.
+  claim @pool.size() + @topics.entry_list().sum(entry => entry.value.used_pages())
+    == @pool_pages + spare_pages
+  // A name takes no memory once its readers have gone.
+  claim every _, entry in @topics { not entry.readers.is_empty() }
 
-pub fn Broker.new(pool_pages: Pages, max_allowance: Pages) -> Broker {
-  Broker { pool_pages, max_allowance }
+spec fn Broker.readers_of(self, name: Str) -> [Reader] {
+  if @topics.get(name) is some(entry) { entry.readers } else { [] }
 }
 
-pub fn Broker.subscribe(edit self, allowance: Allowance) -> ReaderId fails Refusal {
+// Whether every reader but the one who acted has been given what it was promised.
+spec fn is_fair_to_others(before: Broker, after: Broker, actor: ReaderId) -> Bool {
+  every name: Text {
+    every reader in before.readers_of(name) {
+      reader.id == actor or is_treated_fairly(reader, after.readers_of(name))
+    }
+  }
+}
+
+pub fn Broker.new(pool_pages: Pages, max_allowance: Pages) -> Broker {
+  Broker { pool_pages, max_allowance, pool: Pool(pool_pages + spare_pages) }
+}
+
+fn Broker.granted_pages(self) -> Int {
+  claim result == @topics.entry_list().sum(entry => total_allowance(entry.value.readers))
+
+  var total = 0
+  for _, entry in @topics { total += entry.granted_pages() }
+  total
+}
+
+pub fn Broker.subscribe(edit self, name: Str, allowance: Allowance, policy: Policy) -> ReaderId
+    fails Refusal {
+  claim if succeeds { is_fair_to_others(old self, self, result) } else { identical(self, old self) }
+
   if allowance > @max_allowance { fail Refusal.allowance_too_large }
-  if @allowances.values().sum() + allowance > @pool_pages { fail Refusal.pool_exhausted }
+  if @granted_pages() + allowance > @pool_pages { fail Refusal.pool_exhausted }
   @last_id += 1
-  @allowances[@last_id] = allowance
+  @topics.get_or_insert(name, Topic()).join(edit @pool, @last_id, allowance, policy)
   @last_id
 }
 
-// It's safe to call this for a reader that has already left.
-pub fn Broker.leave(edit self, id: ReaderId) { @allowances.swap_remove(id) }
+// It's safe to call this for a reader that has already gone.
+pub fn Broker.leave(edit self, name: Str, id: ReaderId) {
+  claim is_fair_to_others(old self, self, id)
+
+  edit entry = @topics.get(name) else return
+  entry.leave(edit @pool, id)
+  if entry.readers.is_empty() { _ = @topics.swap_remove(name) }
+}
+
+// Returns how many readers the topic had. With none, the message isn't kept.
+pub fn Broker.publish(edit self, name: Str, message: Message) -> Size {
+  claim every reader in (old self).readers_of(name) {
+    is_treated_fairly(
+      Reader { ..reader, backlog: reader.backlog + pages_for(message) },
+      @readers_of(name),
+    )
+  }
+
+  claim every other: Text {
+    other == name or @readers_of(other) == (old self).readers_of(other)
+  }
+
+  edit entry = @topics.get(name) else return 0
+  reader_count = entry.readers.size
+  entry.publish(edit @pool, message)
+  if entry.readers.is_empty() { _ = @topics.swap_remove(name) }
+  reader_count
+}
+
+// Returns none if the reader has been disconnected.
+pub fn Broker.next(edit self, name: Str, id: ReaderId) -> Delivery? {
+  claim is_fair_to_others(old self, self, id)
+
+  edit entry = @topics.get(name) else return none
+  delivery = entry.next(edit @pool, id)
+  if entry.readers.is_empty() { _ = @topics.swap_remove(name) }
+  delivery
+}

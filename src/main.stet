@@ -5,8 +5,9 @@ import cli
 import net
 import tasks
 import server/listener
-import ./broker { Allowance, Broker }
+import ./broker { Broker }
 import ./talk { Hub }
+import ./topic { Allowance }
 
 type ClientCount = Int where 1 <= it <= 4096
 

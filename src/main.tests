@@ -28,66 +28,155 @@ fn last_words(connection: Str, text: Str) -> Text {
   reply.bytes().utf8_lossy()
 }
 
+fn subscribe(connection: Str, terms: Str) {
+  expect send(connection, "subscribe {terms}\n").starts_with("ok reader=")
+}
+
+fn publish(name: Str, messages: [Str]) {
+  for message in messages {
+    expect send("author", "publish {name} {message.size}\n{message}\n").starts_with("ok readers=")
+  }
+}
+
 test "allowances come from the pool, and go back when a connection ends" {
   with_server(() => {
     for id in 1..=4 {
-      expect send("reader-{id}", "subscribe 10\n") == "ok reader={id}\n"
+      expect send("reader-{id}", "subscribe news 10 drop\n") == "ok reader={id}\n"
     }
 
-    expect send("late", "subscribe 1\n") == "error pool-exhausted\n"
+    expect send("late", "subscribe news 1 drop\n") == "error pool-exhausted\n"
     close("reader-2")
     wait(1s)
-    expect send("late", "subscribe 10\n") == "ok reader=5\n"
+    expect send("late", "subscribe news 10 drop\n") == "ok reader=5\n"
   })
 }
 
 test "a connection gets one allowance, of up to a quarter of the pool" {
   with_server(() => {
-    expect send("ann", "subscribe 11\n") == "error allowance-too-large\n"
-    expect send("ann", "subscribe 10\n") == "ok reader=1\n"
-    expect send("ann", "subscribe 1\n") == "error already-subscribed\n"
+    expect send("ann", "subscribe news 11 drop\n") == "error allowance-too-large\n"
+    expect send("ann", "subscribe news 10 drop\n") == "ok reader=1\n"
+    expect send("ann", "subscribe news 1 drop\n") == "error already-subscribed\n"
   })
 }
 
 test "clients that ask at once can't be promised the same pages" {
   with_options(["--pages", "5", "--max-allowance", "2"], () => {
-    replies =
-      simulate(only: [], () => tasks.map_index(3, i => { send("reader-{i}", "subscribe 2\n") }))
+    replies = simulate(only: [], () => tasks.map_index(3, i => {
+      send("reader-{i}", "subscribe news 2 drop\n")
+    }))
+
     expect replies.sorted() == ["error pool-exhausted\n", "ok reader=1\n", "ok reader=2\n"]
   })
 }
 
 test "a line that isn't a command closes the connection" {
   with_server(() => {
-    expect last_words("ann", "eat pears\nsubscribe 1\n") == "bye bad-command\n"
+    expect last_words("ann", "eat pears\nsubscribe news 1 drop\n") == "bye bad-command\n"
     expect last_words("bob", "x".repeat(300) + "\n") == "bye too-long\n"
   })
 }
 
 test "a client beyond the limit is turned away" {
   with_options(["--pages", "4", "--max-clients", "1"], () => {
-    expect send("ann", "subscribe 1\n") == "ok reader=1\n"
-    expect last_words("bob", "subscribe 1\n") == "bye server-full\n"
+    expect send("ann", "subscribe news 1 drop\n") == "ok reader=1\n"
+    expect last_words("bob", "subscribe news 1 drop\n") == "bye server-full\n"
   })
 }
 
 test "only a reader may stay silent" {
   with_server(() => {
-    expect send("reader", "subscribe 1\n") == "ok reader=1\n"
-    expect send("other", "subscribe 11\n") == "error allowance-too-large\n"
+    expect send("reader", "subscribe news 1 drop\n") == "ok reader=1\n"
+    expect send("other", "subscribe news 11 drop\n") == "error allowance-too-large\n"
     wait(5m)
     expect receive("other") == "bye idle\n"
-    expect send("reader", "subscribe 1\n") == "error already-subscribed\n"
+    expect send("reader", "subscribe news 1 drop\n") == "error already-subscribed\n"
   })
 }
 
 test "a shutdown doesn't wait for an idle reader" {
   with_server(() => {
-    expect send("ann", "subscribe 1\n") == "ok reader=1\n"
+    expect send("ann", "subscribe news 1 drop\n") == "ok reader=1\n"
     since = checkpoint()
     send_sigterm()
     expect since.exit_codes() == [0]
     expect checkpoint().at - since.at < 1000
     expect receive("ann") == "bye shutting-down\n"
+  })
+}
+
+test "each of a topic's readers gets its messages in order, and nobody else does" {
+  with_server(() => {
+    expect send("author", "publish news 5\nearly\n") == "ok readers=0\n"
+    subscribe("ann", "news 2 drop")
+    subscribe("bob", "news 2 disconnect")
+    subscribe("cat", "sport 2 drop")
+    expect send("author", "publish news 3\na\nb\npublish news 0\r\n\r\n")
+      == "ok readers=2\n".repeat(2)
+    for name in ["ann", "bob"] {
+      expect send(name, "next\nnext\nnext\n")
+        == "message 3 lost=0\na\nb\nmessage 0 lost=0\n\nnone lost=0\n"
+    }
+
+    expect send("cat", "next\n") == "none lost=0\n"
+    expect send("author", "next\n") == "error not-subscribed\n"
+  })
+}
+
+test "a reader that drops is told how many messages it lost" {
+  with_server(() => {
+    subscribe("ann", "news 2 drop")
+    publish("news", ["a", "b", "c", "d", "e"])
+    expect send("ann", "next\nnext\n") == "message 1 lost=3\nd\nmessage 1 lost=0\ne\n"
+  })
+}
+
+test "a reader that could pay alone keeps its backlog when those who shared it go" {
+  with_server(() => {
+    subscribe("rich", "news 3 disconnect")
+    subscribe("poor", "news 1 disconnect")
+    subscribe("gone", "news 1 drop")
+    publish("news", ["a", "b", "c"])
+    close("gone")
+    wait(1s)
+    expect last_words("poor", "next\n") == "bye cannot-pay\n"
+    for text in ["a", "b", "c"] {
+      expect send("rich", "next\n") == "message 1 lost=0\n{text}\n"
+    }
+  })
+}
+
+test "a full pool still takes a message" {
+  with_options(["--pages", "2", "--max-allowance", "1"], () => {
+    subscribe("ann", "news 1 drop")
+    subscribe("bob", "sport 1 drop")
+    publish("sport", ["goal"])
+    publish("news", ["a", "x".repeat(65_536), "b"])
+    expect send("ann", "next\n") == "message 1 lost=2\nb\n"
+    expect send("bob", "next\n") == "message 4 lost=0\ngoal\n"
+  })
+}
+
+test "a message that's too large, cut short or longer than it said isn't published" {
+  with_server(() => {
+    subscribe("ann", "news 10 drop")
+    expect last_words("large", "publish news 65537\n") == "bye too-long\n"
+    expect last_words("long", "publish news 2\nabc\n") == "bye too-long\n"
+    expect send("short", "publish news 4\nab") == ""
+    close("short")
+    expect send("ann", "next\n") == "none lost=0\n"
+  })
+}
+
+test "readers agree on the order of messages that were published at once" {
+  with_server(() => {
+    subscribe("ann", "news 3 drop")
+    subscribe("bob", "news 3 drop")
+    _ = simulate(
+      only: [],
+      () => tasks.map_index(3, i => send("author-{i}", "publish news 1\n{i}\n")),
+    )
+    seen = send("ann", "next\n".repeat(3))
+    expect seen.lines().filter(line => line.size == 1).sorted() == ["0", "1", "2"]
+    expect send("bob", "next\n".repeat(3)) == seen
   })
 }

@@ -1,13 +1,31 @@
-// Reads the lines that clients send. README.md describes the protocol.
-import ./broker { Allowance }
+// Reads the lines that clients send, and writes the replies. README.md describes the protocol.
+import ./topic { Allowance, Delivery, Policy }
 
 pub const max_line_size = 256
 
-pub type Command = subscribe(allowance: Allowance)
+// Names are shown to other clients, so they can't hold spaces or control characters.
+pub type TopicName = Text where 1 <= it.size <= 128 and it.bytes.all(byte => byte is '!'..='~')
+
+pub type Command =
+  | subscribe(topic: TopicName, allowance: Allowance, policy: Policy)
+  | publish(topic: TopicName, size: Size)
+  | next
 
 pub fn parse_command(line: [u8]) -> Command? {
   match (try line.utf8()).words().list() {
-    ["subscribe", pages] => :subscribe(try Allowance.of(try pages.parse_digits(10)))
+    ["subscribe", topic, pages, policy] => :subscribe(
+      try TopicName.of(topic),
+      try Allowance.of(try pages.parse_digits(10)),
+      try Policy.from_name(policy),
+    )
+    ["publish", topic, size] =>
+      :publish(try TopicName.of(topic), try Size.of(try size.parse_digits(10)))
+    ["next"] => :next
     else => none
   }
+}
+
+pub fn delivery_reply(delivery: Delivery) -> List<u8> {
+  message = delivery.message else return copy "none lost={delivery.lost}\n".bytes
+  concat(["message {message.size} lost={delivery.lost}\n", message, "\n"])
 }

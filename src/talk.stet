@@ -2,10 +2,12 @@
 import net
 import tasks
 import server/listener { Connection }
-import ./broker { Allowance, Broker, ReaderId }
+import ./broker { Broker }
+import ./pages { max_message_size }
 import ./protocol
+import ./topic { Allowance, Policy, ReaderId }
 
-pub shared port Hub = Broker { subscribe, leave }
+pub shared port Hub = Broker { subscribe, leave, publish, next }
 
 const request_timeout = 60s
 
@@ -20,7 +22,7 @@ pub fn options(max_clients: Int) -> listener.Options {
 }
 
 // However a connection ends, its Membership is dropped, which gives its allowance back.
-unique type Membership { id: ReaderId } cleanup Hub.leave(id)
+unique type Membership { topic: Text, id: ReaderId } cleanup Hub.leave(topic, id)
 
 pub fn handle_connection(edit connection: Connection) {
   var membership: Membership? = none
@@ -34,16 +36,42 @@ pub fn handle_connection(edit connection: Connection) {
     // A bad line closes the connection, since the client may be speaking some other protocol.
     command = protocol.parse_command(line) else return connection.send("bye bad-command\n")
     match command {
-      :subscribe(allowance) => connection.send(subscribe(edit membership, allowance))
+      :subscribe(name, allowance, policy) => {
+        connection.send(subscribe(edit membership, name, allowance, policy))
+      }
+      :publish(name, size) => publish(edit connection, name, size)
+      :next => {
+        if membership is some(member) {
+          delivery =
+            Hub.next(member.topic, member.id) else return connection.send("bye cannot-pay\n")
+          connection.send(protocol.delivery_reply(delivery))
+        } else {
+          connection.send("error not-subscribed\n")
+        }
+      }
     }
   }
 }
 
-fn subscribe(edit membership: Membership?, allowance: Allowance) -> Text {
+fn subscribe(
+  edit membership: Membership?,
+  name: Str,
+  allowance: Allowance,
+  policy: Policy,
+) -> Text {
   if membership is not none { return "error already-subscribed\n" }
-  id = Hub.subscribe(allowance) catch refusal { return "error {refusal.code}\n" }
-  membership = Membership { id }
+  id = Hub.subscribe(name, allowance, policy) catch refusal { return "error {refusal.code}\n" }
+  membership = Membership { topic: name, id }
   "ok reader={id}\n"
+}
+
+// The pool isn't touched until the whole message has arrived, so a stalled publisher holds no
+// pages.
+fn publish(edit connection: Connection, name: Str, size: Size) {
+  if size > max_message_size { fail listener.EndReason.too_long }
+  message = connection.read_exact(size)
+  _ = connection.read_line(0)  // Only a line ending may follow.
+  connection.send("ok readers={Hub.publish(name, message)}\n")
 }
 
 // The listener calls this whenever a connection ends, unless handle_connection returned normally.

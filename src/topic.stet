@@ -44,7 +44,7 @@ spec fn could_pay_alone(reader: Reader) -> Bool { reader.backlog <= reader.allow
 
 // What's promised to a reader, whatever the others do. `before` is the reader as it would be if
 // memory were free.
-spec fn is_treated_fairly(before: Reader, readers: [Reader]) -> Bool {
+pub spec fn is_treated_fairly(before: Reader, readers: [Reader]) -> Bool {
   if could_pay_alone(before) { return readers.has(before) }
   match before.policy {
     :drop => any reader in readers { reader.id == before.id and reader.policy is :drop }
@@ -58,7 +58,17 @@ pub fn Topic.new() -> Topic {
   Topic {}
 }
 
-pub fn Topic.used_pages(self) -> Size { @log.size() }
+pub fn Topic.used_pages(self) -> Size {
+  claim result <= total_allowance(@readers)
+
+  @log.size()
+}
+
+pub fn Topic.granted_pages(self) -> Int {
+  claim result == total_allowance(@readers)
+
+  @readers.sum(reader => reader.allowance)
+}
 
 // Returns each reader's charge, in the order of `readers`.
 pub fn Topic.charges(self) -> List<Parts> {
