@@ -1,4 +1,5 @@
 // The whole of the broker's state: the pool, and the topics that share it.
+import ./billing { Parts, parts_per_page }
 import ./pages { Message, Pool, max_message_pages, pages_for }
 import ./topic {
   Allowance, Delivery, Policy, Reader, ReaderId, Topic, is_treated_fairly, max_pool_pages,
@@ -16,6 +17,11 @@ pub table Refusal     | code: Str {
   allowance_too_large | "allowance-too-large"
   pool_exhausted      | "pool-exhausted"
 }
+
+pub data Account { topic: Text, reader: Reader, charge: Parts }
+
+// The pool and everyone's charges, at one moment.
+pub data Report { pool_pages: Pages, granted_pages: Int, used_pages: Int, accounts: List<Account> }
 
 pub type Broker {
   pool_pages: Pages,
@@ -105,4 +111,42 @@ pub fn Broker.next(edit self, name: Str, id: ReaderId) -> Delivery? {
   delivery = entry.next(edit @pool, id)
   if entry.readers.is_empty() { _ = @topics.swap_remove(name) }
   delivery
+}
+
+// The pages in use are counted at the pool, and the charges are worked out from the backlogs.
+pub fn Broker.report(self) -> Report {
+  claim result.accounts.sum(account => account.charge) == result.used_pages * parts_per_page
+  claim result.used_pages <= result.granted_pages <= result.pool_pages
+  claim every account in result.accounts {
+    account.charge <= account.reader.allowance * parts_per_page
+  }
+
+  var accounts = List<Account>()
+  spec entries = @topics.entry_list()
+  for at in 0..@topics.size {
+    invariant accounts.sum(account => account.charge)
+      == entries[..at].sum(entry => entry.value.used_pages()) * parts_per_page
+
+    accounts.append(accounts_of(@topics.key_at(at), @topics.value_at(at)))
+  }
+
+  accounts.sort_by_int(account => account.reader.id)
+  Report {
+    pool_pages: @pool_pages,
+    granted_pages: @granted_pages(),
+    used_pages: @pool_pages + spare_pages - @pool.size(),
+    accounts,
+  }
+}
+
+fn accounts_of(name: Str, entry: Topic) -> List<Account> {
+  claim result.sum(account => account.charge) == entry.used_pages() * parts_per_page
+  claim every account in result { account.charge <= account.reader.allowance * parts_per_page }
+
+  var accounts = List<Account>()
+  for i, charge in entry.charges() {
+    accounts.push(Account { topic: name, reader: entry.readers[i], charge })
+  }
+
+  accounts
 }

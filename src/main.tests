@@ -180,3 +180,32 @@ test "readers agree on the order of messages that were published at once" {
     expect send("bob", "next\n".repeat(3)) == seen
   })
 }
+
+test "the charges add up to the pages in use, and rise as readers finish" {
+  with_server(() => {
+    subscribe("ann", "news 1 drop")
+    subscribe("bob", "news 2 disconnect")
+    subscribe("cat", "news 3 drop")
+    subscribe("dan", "sport 4 drop")
+    publish("news", ["a", "b"])
+    publish("sport", ["x".repeat(4097)])
+    _ = send("ann", "next\n")
+    expect send("author", "stats\n") == """
+      pool pages=40 page-size=4096 granted=10 used=4 readers=4
+      reader 1 topic=news policy=drop allowance=1 backlog=1 charge=1/3
+      reader 2 topic=news policy=disconnect allowance=2 backlog=2 charge=5/6
+      reader 3 topic=news policy=drop allowance=3 backlog=2 charge=5/6
+      reader 4 topic=sport policy=drop allowance=4 backlog=2 charge=2
+
+      """
+
+    for name in ["ann", "bob", "dan"] { close(name) }
+    wait(1s)
+    _ = send("cat", "next\n")
+    expect send("author", "stats\n") == """
+      pool pages=40 page-size=4096 granted=3 used=1 readers=1
+      reader 3 topic=news policy=drop allowance=3 backlog=1 charge=1
+
+      """
+  })
+}

@@ -1,4 +1,7 @@
 // Reads the lines that clients send, and writes the replies. README.md describes the protocol.
+import ./billing { Parts, parts_per_page }
+import ./broker { Report }
+import ./pages { page_size }
 import ./topic { Allowance, Delivery, Policy }
 
 pub const max_line_size = 256
@@ -10,6 +13,7 @@ pub type Command =
   | subscribe(topic: TopicName, allowance: Allowance, policy: Policy)
   | publish(topic: TopicName, size: Size)
   | next
+  | stats
 
 pub fn parse_command(line: [u8]) -> Command? {
   match (try line.utf8()).words().list() {
@@ -21,6 +25,7 @@ pub fn parse_command(line: [u8]) -> Command? {
     ["publish", topic, size] =>
       :publish(try TopicName.of(topic), try Size.of(try size.parse_digits(10)))
     ["next"] => :next
+    ["stats"] => :stats
     else => none
   }
 }
@@ -28,4 +33,27 @@ pub fn parse_command(line: [u8]) -> Command? {
 pub fn delivery_reply(delivery: Delivery) -> List<u8> {
   message = delivery.message else return copy "none lost={delivery.lost}\n".bytes
   concat(["message {message.size} lost={delivery.lost}\n", message, "\n"])
+}
+
+pub fn stats_reply(report: Report) -> Text {
+  var text = "pool pages={report.pool_pages} page-size={page_size} granted={report.granted_pages}"
+  text.add(" used={report.used_pages} readers={report.accounts.size}\n")
+  for account in report.accounts {
+    reader = account.reader
+    text.add("reader {reader.id} topic={account.topic} policy={reader.policy.name}")
+    text.add(" allowance={reader.allowance} backlog={reader.backlog}")
+    text.add(" charge={in_pages(account.charge)}\n")
+  }
+
+  text
+}
+
+// A charge is shown as a fraction, since rounded ones wouldn't add up.
+fn in_pages(charge: Parts) -> Text {
+  common = charge.gcd(parts_per_page)
+  if common == parts_per_page {
+    "{charge / common}"
+  } else {
+    "{charge / common}/{parts_per_page / common}"
+  }
 }

@@ -7,7 +7,7 @@ import ./pages { max_message_size }
 import ./protocol
 import ./topic { Allowance, Policy, ReaderId }
 
-pub shared port Hub = Broker { subscribe, leave, publish, next }
+pub shared port Hub = Broker { subscribe, leave, publish, next, report }
 
 const request_timeout = 60s
 
@@ -40,6 +40,7 @@ pub fn handle_connection(edit connection: Connection) {
         connection.send(subscribe(edit membership, name, allowance, policy))
       }
       :publish(name, size) => publish(edit connection, name, size)
+      :stats => connection.send(protocol.stats_reply(Hub.report()))
       :next => {
         if membership is some(member) {
           delivery =
