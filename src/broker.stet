@@ -55,6 +55,12 @@ pub fn Broker.new(pool_pages: Pages, max_allowance: Pages) -> Broker {
   Broker { pool_pages, max_allowance, pool: Pool(pool_pages + spare_pages) }
 }
 
+pub fn Broker.reader_count(self, name: Str) -> Size { @topics.get(name)?.readers.size else 0 }
+
+pub fn Broker.reader(self, name: Str, id: ReaderId) -> read Reader? {
+  (try @topics.get(name)).readers.first_where(reader => reader.id == id)
+}
+
 fn Broker.granted_pages(self) -> Int {
   claim result == @topics.entry_list().sum(entry => total_allowance(entry.value.readers))
 

@@ -6,7 +6,8 @@ import net
 import tasks
 import server/listener
 import ./broker { Broker }
-import ./talk { Hub }
+import ./hub { Hub, SharedBroker }
+import ./talk
 import ./topic { Allowance }
 
 type ClientCount = Int where 1 <= it <= 4096
@@ -22,7 +23,7 @@ data Options is cli.Cli {
 // The exit code is 2 for a bad option, and 1 for any other failure.
 fn main() {
   Options { listen: address, pages, max_allowance, max_clients } = cli.read<Options>("broker")
-  with Hub = Broker(pages, max_allowance else pages.ceil_div(4)) {
+  with Hub = SharedBroker { broker: Broker(pages, max_allowance else pages.ceil_div(4)) } {
     has_listened = listener.serve(
       address.host,
       address.port,

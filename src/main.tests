@@ -209,3 +209,106 @@ test "the charges add up to the pages in use, and rise as readers finish" {
       """
   })
 }
+
+test "a reader is disconnected as soon as someone's publish, read or exit leaves it unable to pay" {
+  with_server(() => {
+    subscribe("rich", "news 10 drop")
+    subscribe("poor", "news 1 disconnect")
+    publish("news", ["a", "b"])
+    expect receive("poor") == ""
+    match each("publish", "read", "exit") {
+      "publish" => publish("news", ["c"])
+      "read" => expect send("rich", "next\n") == "message 1 lost=0\na\n"
+      else => close("rich")
+    }
+
+    expect last_words("poor", "") == "bye cannot-pay\n"
+    expect not send("author", "stats\n").contains("reader 2 ")
+  })
+}
+
+test "a waiting reader gets the next message at once, after its earlier replies" {
+  with_server(() => {
+    expect send("ann", "subscribe news 1 drop\nnext 60000\n") == "ok reader=1\n"
+    wait(30s)
+    publish("news", ["a"])
+    expect write_bytes("ann", "", 10ms).bytes() == "message 1 lost=0\na\n"
+  })
+}
+
+test "a wait ends when its time is up" {
+  with_server(() => {
+    subscribe("ann", "news 1 drop")
+    expect send("ann", "next 2500\n") == ""
+    expect receive("ann") == ""
+    expect receive("ann") == "none lost=0\n"
+  })
+}
+
+test "a waiting reader hears of a message that it can't pay for" {
+  with_server(() => {
+    subscribe("ann", "news 1 drop")
+    subscribe("bob", "news 1 disconnect")
+    for name in ["ann", "bob"] { expect send(name, "next 60000\n") == "" }
+    publish("news", ["x".repeat(9000)])
+    expect receive("ann") == "none lost=1\n"
+    expect last_words("bob", "") == "bye cannot-pay\n"
+  })
+}
+
+test "a reader that hangs up while it waits gives its allowance back" {
+  with_server(() => {
+    subscribe("ann", "news 5 drop")
+    expect send("ann", "next 60000\n") == ""
+    close("ann")
+    expect send("author", "stats\n") == "pool pages=40 page-size=4096 granted=0 used=0 readers=0\n"
+  })
+}
+
+test "a shutdown doesn't wait for a waiting reader" {
+  with_server(() => {
+    subscribe("ann", "news 1 drop")
+    expect send("ann", "next 60000\n") == ""
+    since = checkpoint()
+    send_sigterm()
+    expect since.exit_codes() == [0]
+    expect checkpoint().at - since.at < 1000
+    expect receive("ann") == "bye shutting-down\n"
+  })
+}
+
+test "a reader whose socket is blocked holds up nobody, and no more pages than it pays for" {
+  with_server(() => {
+    subscribe("stuck", "news 10 drop")
+    subscribe("ann", "news 10 disconnect")
+    expect send("stuck", "next 60000\n".repeat(20)) == ""
+    for letter in "abcdefgh".chars {
+      message = "{letter}".repeat(40_000)
+      publish("news", [message])
+      expect send("ann", "next\n") == "message 40000 lost=0\n{message}\n"
+    }
+
+    expect send("author", "stats\n").contains(" used=10 ")
+  })
+}
+
+test "whatever order clients act in, a reader that could pay alone gets everything" {
+  with_server(() => {
+    subscribe("rich", "news 4 disconnect")
+    subscribe("poor", "news 1 disconnect")
+    subscribe("lossy", "news 1 drop")
+    subscribe("gone", "news 2 drop")
+    publish("news", ["a", "b", "c"])
+    simulate(only: [], () => {
+      _ = tasks.map_index(4, i => match i {
+        0 => publish("news", ["d"])
+        1 => { _ = send("lossy", "next\nnext\n") }
+        2 => { _ = send("poor", "next\n") }
+        else => close("gone")
+      })
+    })
+
+    seen = send("rich", "next\n".repeat(4))
+    expect seen == ["a", "b", "c", "d"].map(text => "message 1 lost=0\n{text}\n").join("")
+  })
+}

@@ -6,13 +6,15 @@ import ./topic { Allowance, Delivery, Policy }
 
 pub const max_line_size = 256
 
+type WaitMs = Int where 0 <= it <= 60_000
+
 // Names are shown to other clients, so they can't hold spaces or control characters.
 pub type TopicName = Text where 1 <= it.size <= 128 and it.bytes.all(byte => byte is '!'..='~')
 
 pub type Command =
   | subscribe(topic: TopicName, allowance: Allowance, policy: Policy)
   | publish(topic: TopicName, size: Size)
-  | next
+  | next(wait: Duration)
   | stats
 
 pub fn parse_command(line: [u8]) -> Command? {
@@ -24,7 +26,8 @@ pub fn parse_command(line: [u8]) -> Command? {
     )
     ["publish", topic, size] =>
       :publish(try TopicName.of(topic), try Size.of(try size.parse_digits(10)))
-    ["next"] => :next
+    ["next"] => :next(0s)
+    ["next", wait] => :next(Duration.from_ms(try WaitMs.of(try wait.parse_digits(10))))
     ["stats"] => :stats
     else => none
   }

@@ -16,6 +16,7 @@ test "a line with a missing or bad part isn't a command" {
     "subscribe n\x1bws 3 drop",
     "publish news",
     "publish news -1",
+    "next 60001",
     "stats now",
   )
   expect parse_command(line) is none

@@ -2,14 +2,13 @@
 import net
 import tasks
 import server/listener { Connection }
-import ./broker { Broker }
+import ./hub { Hub }
 import ./pages { max_message_size }
 import ./protocol
 import ./topic { Allowance, Policy, ReaderId }
 
-pub shared port Hub = Broker { subscribe, leave, publish, next, report }
-
 const request_timeout = 60s
+const shutdown_check_interval = 500ms
 
 pub fn options(max_clients: Int) -> listener.Options {
   listener.Options {
@@ -24,34 +23,53 @@ pub fn options(max_clients: Int) -> listener.Options {
 // However a connection ends, its Membership is dropped, which gives its allowance back.
 unique type Membership { topic: Text, id: ReaderId } cleanup Hub.leave(topic, id)
 
-pub fn handle_connection(edit connection: Connection) {
-  var membership: Membership? = none
-  connection.read_timeout = request_timeout
-  loop {
-    // A reader may be as slow as it can pay for. TCP keepalive drops a dead one.
-    connection.idle_timeout = if membership is none { request_timeout } else { forever }
-    connection.mark_idle()
-    line = connection.read_line(protocol.max_line_size)
+// The broker's own reasons to end a connection. A client that sends a bad command may be speaking
+// some other protocol.
+table Dismissal | code: Str {
+  cannot_pay    | "cannot-pay"
+  bad_command   | "bad-command"
+}
 
-    // A bad line closes the connection, since the client may be speaking some other protocol.
-    command = protocol.parse_command(line) else return connection.send("bye bad-command\n")
-    match command {
+pub fn handle_connection(edit connection: Connection) {
+  connection.read_timeout = request_timeout
+  run_commands(edit connection) catch Dismissal(reason) { connection.send("bye {reason.code}\n") }
+}
+
+fn run_commands(edit connection: Connection) {
+  var membership: Membership? = none
+  loop {
+    connection.mark_idle()
+    match read_command(edit connection, membership) {
       :subscribe(name, allowance, policy) => {
         connection.send(subscribe(edit membership, name, allowance, policy))
       }
       :publish(name, size) => publish(edit connection, name, size)
+      :next(wait) => send_next(edit connection, membership, wait)
       :stats => connection.send(protocol.stats_reply(Hub.report()))
-      :next => {
-        if membership is some(member) {
-          delivery =
-            Hub.next(member.topic, member.id) else return connection.send("bye cannot-pay\n")
-          connection.send(protocol.delivery_reply(delivery))
-        } else {
-          connection.send("error not-subscribed\n")
-        }
-      }
     }
   }
+}
+
+fn read_command(edit connection: Connection, membership: Membership?) -> protocol.Command {
+  line = if membership is some(member) {
+    read_line_unless_evicted(edit connection, member)
+  } else {
+    connection.read_line(protocol.max_line_size)
+  }
+
+  protocol.parse_command(line) else fail Dismissal.bad_command
+}
+
+fn read_line_unless_evicted(edit connection: Connection, member: Membership) -> List<u8> {
+  // A reader may be as slow as it can pay for. TCP keepalive drops a dead one.
+  connection.idle_timeout = forever
+  line = connection.read_line_or(
+    protocol.max_line_size,
+    hub.on_eviction(member.topic),
+    () => Hub.is_evicted(member.topic, member.id),
+  )
+  if Hub.is_evicted(member.topic, member.id) { fail Dismissal.cannot_pay }
+  line else panic("a reader that was evicted stays evicted")
 }
 
 fn subscribe(
@@ -73,6 +91,29 @@ fn publish(edit connection: Connection, name: Str, size: Size) {
   message = connection.read_exact(size)
   _ = connection.read_line(0)  // Only a line ending may follow.
   connection.send("ok readers={Hub.publish(name, message)}\n")
+}
+
+// The reader lets go of the message before it's sent, so a blocked socket can't hold on to pages.
+fn send_next(edit connection: Connection, membership: Membership?, wait: Duration) {
+  some(member) = membership else return connection.send("error not-subscribed\n")
+  wait_for_news(edit connection, member, wait)
+  delivery = Hub.next(member.topic, member.id) else fail Dismissal.cannot_pay
+  connection.send(protocol.delivery_reply(delivery))
+}
+
+// Only a message can end the wait early, since a reader with no backlog can always pay.
+fn wait_for_news(edit connection: Connection, member: Membership, wait: Duration) {
+  deadline = Clock.monotonic() + wait
+  while Clock.monotonic() < deadline and not Hub.has_news(member.topic, member.id) {
+    if listener.is_draining() { fail listener.EndReason.draining }
+    connection.flush()
+    outcome = connection.wait_for(
+      hub.on_message(member.topic),
+      min(deadline - Clock.monotonic(), shutdown_check_interval),
+      () => Hub.has_news(member.topic, member.id),
+    )
+    if outcome is :peer_closed { fail listener.EndReason.closed }
+  }
 }
 
 // The listener calls this whenever a connection ends, unless handle_connection returned normally.
