@@ -1,0 +1,164 @@
+// Compares the broker with a model that's written from the spec's words. The model keeps a list of
+// messages for each reader, divides each message's cost separately, and takes one thing at a time
+// from a reader who can't pay.
+import random
+
+const model_pool = 12
+const model_max_allowance = 5
+const unit = 27_720  // Every possible number of readers divides this.
+
+type Name = news | sport
+type Body = empty | short | full_page | just_over_a_page | three_pages
+type SmallAllowance = Int where 1 <= it <= 6
+
+// A step names a reader by its position among all that ever subscribed, counted from the newest.
+type Step = subscribe(Name, SmallAllowance, Policy) | publish(Name, Body) | next(u8) | leave(u8)
+
+table size_and_pages(body: Body) -> (Int, Int) {
+  :empty            => (0, 1)
+  :short            => (10, 1)
+  :full_page        => (4096, 1)
+  :just_over_a_page => (4097, 2)
+  :three_pages      => (10_000, 3)
+}
+
+data Sent { bytes: List<u8>, pages: Int }
+
+data Member {
+  name: Name,
+  allowance: Int,
+  policy: Policy,
+  unread: List<Int> = [],  // positions in `sent`
+  lost: Int = 0,
+  is_connected: Bool = true,
+}
+
+// A member's id is its position plus one.
+type Model { sent: List<Sent> = [], members: List<Member> = [] }
+
+fn Model.holders(self, message: Int) -> Int { @members.count(member => member.unread.has(message)) }
+
+fn Model.charge(self, member: Member) -> Int {
+  member.unread.sum(message => @sent[message].pages * unit / @holders(message))
+}
+
+fn Model.granted(self) -> Int {
+  @members.sum(member => if member.is_connected { member.allowance } else { 0 })
+}
+
+fn Model.used(self) -> Int {
+  held = Set.of(@members.flat_map(member => member.unread))
+  held.keys().sum(message => @sent[message].pages)
+}
+
+fn Model.disconnect(edit self, at: Int) {
+  @members[at].is_connected = false
+  @members[at].unread.clear()
+}
+
+fn Model.settle(edit self) {
+  while @members.find_where(member => @charge(member) > member.allowance * unit) is some(at) {
+    if @members[at].policy is :disconnect {
+      @disconnect(at)
+    } else {
+      _ = @members[at].unread.remove(0)
+      @members[at].lost += 1
+    }
+  }
+}
+
+fn Model.position(self, from_newest: u8) -> Int? {
+  if @members.is_empty() { return none }
+  @members.size - 1 - Int(from_newest) % @members.size
+}
+
+fn take_step(edit broker: Broker, edit model: Model, step: Step) {
+  match step {
+    :subscribe(name, allowance, policy) => {
+      if allowance > model_max_allowance {
+        expect broker.subscribe(name.name, allowance, policy) fails :allowance_too_large
+      } else if model.granted() + allowance > model_pool {
+        expect broker.subscribe(name.name, allowance, policy) fails :pool_exhausted
+      } else {
+        model.members.push(Member { name, allowance, policy })
+        expect broker.subscribe(name.name, allowance, policy) == model.members.size
+      }
+    }
+    :publish(name, body) => {
+      (size, page_count) = size_and_pages(body)
+      number = model.sent.size
+      bytes = List.filled_by(size, at => u8((at + number) % 251))
+      var reader_count = 0
+      for edit member in model.members {
+        if not member.is_connected or member.name != name { continue }
+        member.unread.push(number)
+        reader_count += 1
+      }
+
+      expect broker.publish(name.name, bytes) == reader_count
+      model.sent.push(Sent { bytes, pages: page_count })
+    }
+    :next(from_newest) => {
+      at = model.position(from_newest) else return
+      edit member = model.members[at]
+      delivery = broker.next(member.name.name, at + 1)
+      expect (delivery is not none) == member.is_connected
+      if delivery is some(Delivery { message, lost }) {
+        expect lost == replace(edit member.lost, 0)
+        if member.unread.is_empty() {
+          expect message is none
+        } else {
+          expect message == model.sent[member.unread.remove(0)].bytes
+        }
+      }
+    }
+    :leave(from_newest) => {
+      at = model.position(from_newest) else return
+      broker.leave(model.members[at].name.name, at + 1)
+      model.disconnect(at)
+    }
+  }
+
+  model.settle()
+}
+
+fn expect_agreement(broker: Broker, model: Model) {
+  report = broker.report()
+  expect report.used_pages == model.used()
+  expect report.granted_pages == model.granted()
+  expect report.accounts.size == model.members.count(member => member.is_connected)
+  for account in report.accounts {
+    member = model.members[account.reader.id - 1]
+    expect member.is_connected and account.topic == member.name.name
+    expect account.reader.backlog == member.unread.sum(message => model.sent[message].pages)
+    expect account.reader.lost == member.lost
+    expect account.charge * unit == model.charge(member) * parts_per_page
+  }
+}
+
+fn compare_with_model(steps: [Step]) {
+  var broker = Broker(model_pool, model_max_allowance), model = Model {}
+  for step in steps {
+    take_step(edit broker, edit model, step)
+    expect_agreement(broker, model)
+  }
+}
+
+test "the broker agrees with a plain model" (steps: List<Step>) { compare_with_model(steps) }
+
+// Generated steps seldom fill the pool, so these are weighted toward many readers who fall behind.
+fn crowded_step(edit rng: random.Rng) -> Step {
+  name: Name = if rng.below(8) == 0 { :sport } else { :news }
+  match rng.below(20) {
+    0..=3 => :subscribe(name, 1 + rng.below(3), Policy.all[rng.below(2)])
+    4..=7 => :publish(name, :short)
+    8..=10 => :publish(name, Body.all[rng.below(5)])
+    11..=17 => :next(u8(rng.below(8)))
+    else => :leave(u8(rng.below(40)))
+  }
+}
+
+test "the broker agrees with the model through long, crowded runs" {
+  var rng = random.new(u64(each(0..100)))
+  compare_with_model(List.filled_by(300, _ => crowded_step(edit rng)))
+}
