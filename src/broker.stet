@@ -2,7 +2,7 @@
 import ./billing { Parts, parts_per_page }
 import ./pages { Message, Pool, max_message_pages, pages_for }
 import ./topic {
-  Allowance, Delivery, Policy, Reader, ReaderId, Topic, is_treated_fairly, max_pool_pages,
+  Allowance, Delivery, Origin, Policy, Reader, ReaderId, Topic, is_treated_fairly, max_pool_pages,
   total_allowance,
 }
 
@@ -15,6 +15,7 @@ pub type Pages = Int where 0 <= it <= max_pool_pages
 // Why a client can't have the allowance that it asked for.
 pub table Refusal     | code: Str {
   allowance_too_large | "allowance-too-large"
+  address_over_quota  | "address-over-quota"
   pool_exhausted      | "pool-exhausted"
 }
 
@@ -69,14 +70,35 @@ fn Broker.granted_pages(self) -> Int {
   total
 }
 
-pub fn Broker.subscribe(edit self, name: Str, allowance: Allowance, policy: Policy) -> ReaderId
-    fails Refusal {
+// Another machine can't take the whole pool by opening many connections. It may have half, or the
+// largest allowance if that's more.
+fn Broker.is_over_quota(self, origin: Origin, allowance: Allowance) -> Bool {
+  if origin is :this_machine { return false }
+  var room: Pages = max(@pool_pages / 2, @max_allowance)
+  for _, entry in @topics {
+    for reader in entry.readers {
+      if reader.origin == origin { room = Pages.of(room - reader.allowance) else return true }
+    }
+  }
+
+  allowance > room
+}
+
+pub fn Broker.subscribe(
+  edit self,
+  name: Str,
+  origin: Origin,
+  allowance: Allowance,
+  policy: Policy,
+) -> ReaderId fails Refusal {
   claim if succeeds { is_fair_to_others(old self, self, result) } else { identical(self, old self) }
 
   if allowance > @max_allowance { fail Refusal.allowance_too_large }
+  if @is_over_quota(origin, allowance) { fail Refusal.address_over_quota }
   if @granted_pages() + allowance > @pool_pages { fail Refusal.pool_exhausted }
   @last_id += 1
-  @topics.get_or_insert(name, Topic()).join(edit @pool, @last_id, allowance, policy)
+  @topics.get_or_insert(name, Topic())
+    .join(edit @pool, Reader { id: @last_id, origin, allowance, policy })
   @last_id
 }
 

@@ -76,12 +76,14 @@ fn take_step(edit broker: Broker, edit model: Model, step: Step) {
   match step {
     :subscribe(name, allowance, policy) => {
       if allowance > model_max_allowance {
-        expect broker.subscribe(name.name, allowance, policy) fails :allowance_too_large
+        expect broker.subscribe(
+          name.name, :this_machine, allowance, policy,
+        ) fails :allowance_too_large
       } else if model.granted() + allowance > model_pool {
-        expect broker.subscribe(name.name, allowance, policy) fails :pool_exhausted
+        expect broker.subscribe(name.name, :this_machine, allowance, policy) fails :pool_exhausted
       } else {
         model.members.push(Member { name, allowance, policy })
-        expect broker.subscribe(name.name, allowance, policy) == model.members.size
+        expect broker.subscribe(name.name, :this_machine, allowance, policy) == model.members.size
       }
     }
     :publish(name, body) => {
@@ -161,4 +163,22 @@ fn crowded_step(edit rng: random.Rng) -> Step {
 test "the broker agrees with the model through long, crowded runs" {
   var rng = random.new(u64(each(0..100)))
   compare_with_model(List.filled_by(300, _ => crowded_step(edit rng)))
+}
+
+test "another machine gets half of the pool, however many connections it opens" {
+  var broker = Broker(12, 4)
+  first = broker.subscribe("news", :remote(1), 4, :drop)
+  _ = broker.subscribe("sport", :remote(1), 2, :drop)
+  expect broker.subscribe("weather", :remote(1), 1, :drop) fails :address_over_quota
+  _ = broker.subscribe("news", :remote(2), 4, :drop)
+
+  broker.leave("news", first)
+  _ = broker.subscribe("weather", :remote(1), 4, :drop)
+  expect broker.report().granted_pages == 10
+}
+
+test "another machine can always have the largest allowance" {
+  var broker = Broker(12, 9)
+  expect broker.subscribe("news", :remote(1), 9, :drop) == 1
+  expect broker.subscribe("news", :remote(1), 1, :drop) fails :address_over_quota
 }

@@ -2,7 +2,7 @@
 import tasks
 import ./broker { Broker, Refusal, Report }
 import ./pages { Message }
-import ./topic { Allowance, Delivery, Policy, ReaderId }
+import ./topic { Allowance, Delivery, Origin, Policy, ReaderId }
 
 const published = tasks.Notify.new()
 const evicted = tasks.Notify.new()
@@ -18,9 +18,14 @@ pub shared port Hub = SharedBroker { subscribe, leave, publish, next, report, is
 
 pub data SharedBroker { broker: Broker }
 
-fn SharedBroker.subscribe(edit self, name: Str, allowance: Allowance, policy: Policy) -> ReaderId
-    fails Refusal {
-  @broker.subscribe(name, allowance, policy)
+fn SharedBroker.subscribe(
+  edit self,
+  name: Str,
+  origin: Origin,
+  allowance: Allowance,
+  policy: Policy,
+) -> ReaderId fails Refusal {
+  @broker.subscribe(name, origin, allowance, policy)
 }
 
 fn SharedBroker.leave(edit self, name: Str, id: ReaderId) {

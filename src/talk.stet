@@ -1,11 +1,12 @@
 // Handles one connection: it reads each command, runs it, and sends the reply.
+import addr
 import net
 import tasks
 import server/listener { Connection }
 import ./hub { Hub }
 import ./pages { max_message_size }
 import ./protocol
-import ./topic { Allowance, Policy, ReaderId }
+import ./topic { Allowance, Origin, Policy, ReaderId }
 
 const request_timeout = 60s
 const shutdown_check_interval = 500ms
@@ -36,12 +37,13 @@ pub fn handle_connection(edit connection: Connection) {
 }
 
 fn run_commands(edit connection: Connection) {
+  origin = origin_of(connection.address(), connection.source())
   var membership: Membership? = none
   loop {
     connection.mark_idle()
     match read_command(edit connection, membership) {
       :subscribe(name, allowance, policy) => {
-        connection.send(subscribe(edit membership, name, allowance, policy))
+        connection.send(subscribe(edit membership, name, origin, allowance, policy))
       }
       :publish(name, size) => publish(edit connection, name, size)
       :next(wait) => send_next(edit connection, membership, wait)
@@ -49,6 +51,19 @@ fn run_commands(edit connection: Connection) {
     }
   }
 }
+
+fn origin_of(address: addr.Addr?, source: u64) -> Origin {
+  if address is some(known) and known.scope() is :loopback {
+    :this_machine
+  } else {
+    :remote(source)
+  }
+}
+
+expect origin_of(addr.parse("127.0.0.1"), 7) == :this_machine
+expect origin_of(addr.parse("::1"), 7) == :this_machine
+expect origin_of(addr.parse("192.0.2.1"), 7) == :remote(7)
+expect origin_of(none, 7) == :remote(7)
 
 fn read_command(edit connection: Connection, membership: Membership?) -> protocol.Command {
   line = if membership is some(member) {
@@ -75,11 +90,15 @@ fn read_line_unless_evicted(edit connection: Connection, member: Membership) -> 
 fn subscribe(
   edit membership: Membership?,
   name: Str,
+  origin: Origin,
   allowance: Allowance,
   policy: Policy,
 ) -> Text {
   if membership is not none { return "error already-subscribed\n" }
-  id = Hub.subscribe(name, allowance, policy) catch refusal { return "error {refusal.code}\n" }
+  id = Hub.subscribe(name, origin, allowance, policy) catch refusal {
+    return "error {refusal.code}\n"
+  }
+
   membership = Membership { topic: name, id }
   "ok reader={id}\n"
 }

@@ -10,8 +10,12 @@ pub type ReaderId = Int
 // What a reader gives up when it can't pay: its oldest messages, or its connection.
 pub type Policy = drop | disconnect
 
+// Where a reader connects from. A number stands for an IPv4 address or an IPv6 network.
+pub type Origin = this_machine | remote(u64)
+
 pub data Reader {
   id: ReaderId,
+  origin: Origin,
   allowance: Allowance,
   policy: Policy,
   backlog: Backlog = 0,
@@ -80,13 +84,14 @@ pub fn Topic.charges(self) -> List<Parts> {
 }
 
 // A new reader only gets the messages that are published from now on.
-pub fn Topic.join(edit self, edit pool: Pool, id: ReaderId, allowance: Allowance, policy: Policy) {
-  claim @readers.has(Reader { id, allowance, policy })
+pub fn Topic.join(edit self, edit pool: Pool, newcomer: Reader) {
+  require newcomer.backlog == 0
+  claim @readers.has(newcomer)
   claim every reader in old @readers { is_treated_fairly(reader, @readers) }
-  claim total_allowance(@readers) <= total_allowance(old @readers) + allowance
+  claim total_allowance(@readers) <= total_allowance(old @readers) + newcomer.allowance
   claim pool.size() + @used_pages() == (old pool).size() + (old self).used_pages()
 
-  @readers.push(Reader { id, allowance, policy })
+  @readers.push(newcomer)
   settle(edit @readers, edit @log, edit pool)
 }
 

@@ -6,11 +6,13 @@ type Bench { topic: Topic = Topic(), pool: Pool = Pool(40) }
 // The readers' ids are their positions in the list.
 fn bench_with(readers: [(Allowance, Policy)]) -> Bench {
   var bench = Bench {}
-  for id, (allowance, policy) in readers {
-    bench.topic.join(edit bench.pool, id, allowance, policy)
-  }
+  for id, (allowance, policy) in readers { bench.join(id, allowance, policy) }
 
   bench
+}
+
+fn Bench.join(edit self, id: ReaderId, allowance: Allowance, policy: Policy) {
+  @topic.join(edit @pool, Reader { id, origin: :this_machine, allowance, policy })
 }
 
 fn Bench.publish(edit self, messages: [Str]) {
@@ -44,7 +46,7 @@ test "shares rise as readers finish, and the last one frees the page" {
 test "a reader only gets what's published after it joins" {
   var bench = bench_with([(2, :drop)])
   bench.publish(["a"])
-  bench.topic.join(edit bench.pool, 1, 2, :drop)
+  bench.join(1, 2, :drop)
   bench.publish(["b"])
   expect bench.charge(0) == page + page / 2 and bench.charge(1) == page / 2
   expect bench.next(1) == "b"
