@@ -1,16 +1,19 @@
 // An event broker that stores each message once, in a fixed pool of pages, and divides its cost
 // among the readers who have yet to read it.
 
+// A panic while the broker is being edited would end the process.
+must only panic explicitly
+
 import cli
 import net
 import tasks
+import server/config
 import server/listener
 import ./broker { Broker }
 import ./hub { Hub, SharedBroker }
-import ./talk
+import ./pages { page_size }
+import ./talk { ClientCount }
 import ./topic { Allowance }
-
-type ClientCount = Int where 1 <= it <= 4096
 
 // An event broker in which slow readers pay for the memory that they hold.
 data Options is cli.Cli {
@@ -23,6 +26,10 @@ data Options is cli.Cli {
 // The exit code is 2 for a bad option, and 1 for any other failure.
 fn main() {
   Options { listen: address, pages, max_allowance, max_clients } = cli.read<Options>("broker")
+  if not config.has_memory_for_growth(pages * page_size) {
+    fail config.exit_error(2, "there isn't enough memory for a pool of {pages} pages")
+  }
+
   with Hub = SharedBroker { broker: Broker(pages, max_allowance else pages.ceil_div(4)) } {
     has_listened = listener.serve(
       address.host,

@@ -34,7 +34,7 @@ pub fn Pool.size(self) -> Size { @free.size }
 
 // Messages in the order they were published. A reader has always yet to read the newest ones, so
 // its place in the log is just its backlog: a number of pages, counted back from the end.
-pub type Log { pages: Deque<Page> = Deque() }
+pub type Log { pages: Deque<Page> = Deque(), peak_size: Size = 0 }
   claim every at, page in @pages.items() { at + page.to_message_end <= @pages.size }
 
 pub fn Log.new() -> Log {
@@ -64,6 +64,8 @@ pub fn Log.append(edit self, edit pool: Pool, message: Message) {
     free.to_message_end = count - index
     @pages.push_back(free)
   }
+
+  @peak_size = max(@peak_size, @pages.size)
 }
 
 // Returns the size of the oldest message in a backlog.
@@ -95,5 +97,11 @@ pub fn Log.keep_only(edit self, edit pool: Pool, backlog: Int) {
     invariant pool.free.size == (old pool).size() + freed
 
     pool.free.push(@pages.pop_front() else panic("the log is longer than the backlog"))
+  }
+
+  // Otherwise every topic could keep the room for the longest log that it ever had, at no charge.
+  if @pages.size < @peak_size / 4 {
+    @pages.shrink_to_fit()
+    @peak_size = @pages.size
   }
 }

@@ -11,13 +11,19 @@ import ./topic { Allowance, Origin, Policy, ReaderId }
 const request_timeout = 60s
 const shutdown_check_interval = 500ms
 
-pub fn options(max_clients: Int) -> listener.Options {
+pub type ClientCount = Int where 1 <= it <= 4096
+
+pub fn options(max_clients: ClientCount) -> listener.Options {
+  // Outside the pool, a connection holds one command and one reply, and their buffers. The largest
+  // reply is a message, or a `stats` with a line for every client.
+  buffers = 4 * max_message_size + max_clients * protocol.max_line_size
   listener.Options {
     max_connections: max_clients,
     read_timeout: request_timeout,
     shutdown_timeout: 4s,
     files_per_connection: 0,
-    limits: tasks.Limits { cpu: :per_slice(10s), memory: 1 << 20 },
+    memory_per_connection: buffers,
+    limits: tasks.Limits { cpu: :per_slice(10s), memory: (1 << 20) + 4 * buffers },
   }
 }
 

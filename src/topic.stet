@@ -69,6 +69,7 @@ pub fn Topic.used_pages(self) -> Size {
 }
 
 pub fn Topic.granted_pages(self) -> Int {
+  proved require total_allowance(@readers) <= max_pool_pages
   claim result == total_allowance(@readers)
 
   @readers.sum(reader => reader.allowance)
@@ -102,6 +103,7 @@ pub fn Topic.leave(edit self, edit pool: Pool, id: ReaderId) {
   claim pool.size() + @used_pages() == (old pool).size() + (old self).used_pages()
 
   @readers.retain(reader => reader.id != id)
+  @readers.shrink_to_fit()  // A topic mustn't keep the room for a crowd that has gone.
   settle(edit @readers, edit @log, edit pool)
 }
 
