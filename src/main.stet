@@ -26,8 +26,10 @@ data Options is cli.Cli {
 // The exit code is 2 for a bad option, and 1 for any other failure.
 fn main() {
   Options { listen: address, pages, max_allowance, max_clients } = cli.read<Options>("broker")
-  if not config.has_memory_for_growth(pages * page_size) {
-    fail config.exit_error(2, "there isn't enough memory for a pool of {pages} pages")
+  if not config.has_memory_for_growth(
+    pages * page_size + max_clients * talk.buffer_size(max_clients)
+  ) {
+    fail config.exit_error(2, "there isn't enough memory: lower --pages or --max-clients")
   }
 
   with Hub = SharedBroker { broker: Broker(pages, max_allowance else pages.ceil_div(4)) } {

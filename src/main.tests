@@ -93,6 +93,15 @@ test "only a reader may stay silent" {
   })
 }
 
+test "even a reader may not stall in the middle of a command" {
+  with_server(() => {
+    subscribe("ann", "news 1 drop")
+    expect send("ann", each("nex", "publish news 5\nab")) == ""
+    wait(2m)
+    expect last_words("ann", "") == "bye idle\n"
+  })
+}
+
 test "a shutdown doesn't wait for an idle reader" {
   with_server(() => {
     expect send("ann", "subscribe news 1 drop\n") == "ok reader=1\n"

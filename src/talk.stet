@@ -13,10 +13,14 @@ const shutdown_check_interval = 500ms
 
 pub type ClientCount = Int where 1 <= it <= 4096
 
+// Outside the pool, a connection holds one command and one reply, and their buffers. The largest
+// reply is a message, or a `stats` with a line for every client.
+pub fn buffer_size(max_clients: ClientCount) -> Int {
+  4 * max_message_size + max_clients * protocol.max_line_size
+}
+
 pub fn options(max_clients: ClientCount) -> listener.Options {
-  // Outside the pool, a connection holds one command and one reply, and their buffers. The largest
-  // reply is a message, or a `stats` with a line for every client.
-  buffers = 4 * max_message_size + max_clients * protocol.max_line_size
+  buffers = buffer_size(max_clients)
   listener.Options {
     max_connections: max_clients,
     read_timeout: request_timeout,
@@ -38,7 +42,6 @@ table Dismissal | code: Str {
 }
 
 pub fn handle_connection(edit connection: Connection) {
-  connection.read_timeout = request_timeout
   run_commands(edit connection) catch Dismissal(reason) { connection.send("bye {reason.code}\n") }
 }
 
