@@ -20,3 +20,16 @@
    my connection.
 6. I get my messages whole, once and in order, and I'm told how many I lost.
 7. A message is stored once, and its cost is divided equally among those who have yet to read it.
+
+## Other rules
+- A message that's published to a topic with no readers isn't kept.
+- An allowance is reserved in full, even while it's unused. It goes back to the pool when its
+  connection ends, or at once when its reader is disconnected for not paying.
+- Another machine's address (for IPv6, its /48) may hold half of the pool across its connections, or
+  the largest allowance if that's more. Clients on the broker's own machine have no such quota.
+- A message counts as read when `next` takes it. It isn't sent again if the connection then fails.
+- A loss ends a `next` that's waiting, with `none lost=N`.
+- A reader may be silent between commands for as long as it likes. Any other connection is closed
+  after a minute of silence, and so is any that stalls that long in a command or in reading a reply.
+- A client that closes its sending side while `next` is waiting is taken to have left.
+- If a message isn't followed by a line ending, it isn't published, and the reply is `bye too-long`.

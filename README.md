@@ -1,4 +1,97 @@
 # Fixed Memory Event Broker
 
-A broker that shares one stored copy of each message among its readers, and makes slow readers pay
-for the memory that they hold. So far, it hands out allowances from its pool.
+A TCP broker that keeps one copy of each message in a fixed pool of 4096-byte pages. Each reader has
+an allowance from the pool, and a message's pages are charged in equal shares to those who have yet
+to read it, so the shares rise as faster readers finish. A reader who can't pay loses its oldest
+messages or is disconnected, as it chose when it subscribed. Nothing is saved, and there's no
+sign-in.
+
+## Running it
+
+    stet build
+    tmp/main --listen 127.0.0.1:7400
+
+| Option | Default | |
+|-|-|-|
+| `--pages N` | 16384 (64 MiB) | The size of the pool, which is allocated at the start |
+| `--max-allowance N` | a quarter of the pool | The most pages that one reader may ask for |
+| `--max-clients N` | 1024 | The most connections at once, up to 4096 |
+
+In bash, this has two readers share two messages, with an allowance of one page each. When the first
+reads one, the second would owe a page and a half, so it loses its oldest.
+
+    exec 3<>/dev/tcp/127.0.0.1/7400 4<>/dev/tcp/127.0.0.1/7400
+    echo 'subscribe news 1 drop' >&3; head -n 1 <&3
+    echo 'subscribe news 1 drop' >&4; head -n 1 <&4
+    printf 'publish news 3\none\npublish news 3\ntwo\nnext\nstats\n' >&3; head -n 7 <&3
+    echo next >&4; head -n 2 <&4
+
+It prints:
+
+    ok reader=1
+    ok reader=2
+    ok readers=2
+    ok readers=2
+    message 3 lost=0
+    one
+    pool pages=16384 page-size=4096 granted=2 used=1 readers=2
+    reader 1 topic=news policy=drop allowance=1 backlog=1 charge=1/2
+    reader 2 topic=news policy=drop allowance=1 backlog=1 charge=1/2
+    message 3 lost=1
+    two
+
+## The protocol
+A command is a line of up to 256 bytes. Commands may be pipelined, and are answered in order.
+
+| Command | Reply |
+|-|-|
+| `subscribe TOPIC PAGES drop` or `subscribe TOPIC PAGES disconnect` | `ok reader=ID`. The connection reads that topic from now until it closes, with an allowance of PAGES |
+| `publish TOPIC SIZE`, then SIZE bytes and a newline | `ok readers=N`. Any connection may publish, and it costs the publisher nothing |
+| `next`, or `next MS` to wait up to 60000 ms | `message SIZE lost=N`, then the bytes and a newline, or `none lost=N`. The reader stops paying for that message. N counts those that it lost since its last `next` |
+| `stats` | A `pool` line, and then a `reader` line for each reader, as above. Amounts are in pages |
+
+A topic is 1 to 128 visible ASCII characters. A message is up to 65536 bytes, and takes whole pages,
+at least one.
+
+`error CODE` refuses one command: `already-subscribed`, `not-subscribed`, `allowance-too-large`,
+`pool-exhausted` or `address-over-quota`. `bye CODE` ends the connection: `cannot-pay`,
+`bad-command`, `too-long`, `idle`, `server-full` or `shutting-down`.
+
+Charges are counted in 720720ths of a page, which divide exactly among up to 16 readers of a topic.
+Among more, a charge may be off its equal share by a few of those, but the total is still exact.
+
+## Memory outside the pool
+There are 16 spare pages, which hold a new message while its readers are billed. Each connection
+also has buffers for one command and one reply, for which the broker allows 512 KiB at the default
+`--max-clients`. It won't start without the memory for all of that. With the default pool full and
+1000 readers, it was measured at 86 MB, and at 155 MB once 300 of them had blocked on large replies.
+
+## What's proved, and what's tested
+These are proved of the broker's state, for any run of subscribes, publishes, reads and departures:
+- The charges in a `stats` report add up exactly to the pages that are missing from the pool.
+- A topic holds just as many pages as its longest backlog, and every other page is in the pool.
+- A reader whose backlog fits its allowance, counting any new message, stays subscribed and keeps
+  that whole backlog, whatever another reader or a publisher does. Nor can they get a reader that
+  chose `drop` disconnected.
+- Nobody is charged more than its allowance, the allowances never add up to more than the pool, and
+  there are always free pages for a new message.
+- No index or sum in the program goes out of range, apart from counting past 2^63.
+
+These are only tested, against a plain model that bills each message separately:
+- The shares are equal.
+- A reader loses something only when it can't pay, no more than it has to, and in the way it chose.
+- Messages arrive whole, once and in order, with the right count of those lost.
+
+The protocol, waiting, timeouts, shutdown and clients that act at once are tested on a simulated
+network, and the quota for an address by unit tests. test/run.stet fills the built broker's pool
+with the largest messages, for 1000 readers.
+
+## The code
+| In src/ | |
+|-|-|
+| pages.stet | The pool, and the log of pages that holds a topic's messages |
+| billing.stet | Each reader's charge, from the sizes of the backlogs |
+| topic.stet | A topic's readers, and what happens to those who can't pay |
+| broker.stet | All of the topics, and the granting of allowances |
+| hub.stet | Shares the broker among connections, and wakes them |
+| protocol.stet, talk.stet | The wire format, and one connection's loop |
