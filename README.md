@@ -78,7 +78,7 @@ These are proved of the broker's state, for any run of subscribes, publishes, re
 - No index or sum in the program goes out of range, apart from counting past 2^63.
 
 These are only tested, against a plain model that bills each message separately:
-- The shares are equal.
+- The shares are equal, and each reader gets an id of its own.
 - A reader loses something only when it can't pay, no more than it has to, and in the way it chose.
 - Messages arrive whole, once and in order, with the right count of those lost.
 

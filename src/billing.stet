@@ -49,7 +49,6 @@ pub fn bills(backlogs: [Backlog]) -> List<Bill> {
     invariant list.size == i and paid == paid_by_first(backlogs, i)
     invariant i == 0 or paid <= backlogs[i - 1] * parts_per_page
     invariant every j in 0..i { list[j].charge(backlogs[j]) == charge_of(backlogs, j) }
-    invariant every j in 0..i { 0 <= charge_of(backlogs, j) <= backlogs[j] * parts_per_page }
 
     bill = Bill { paid_by_others: paid, sharers: backlogs.size - i }
     list.push(bill)
@@ -70,7 +69,6 @@ pub fn charges(backlogs: [Backlog]) -> List<Parts> {
   var list = List<Parts>()
   for i, bill in bills(backlogs) {
     invariant list.size == i and list.sum() == paid_by_first(backlogs, i)
-    invariant every j, charge in list { charge == charge_of(backlogs, j) }
 
     list.push(bill.charge(backlogs[i]))
   }

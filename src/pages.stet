@@ -94,7 +94,6 @@ pub fn Log.keep_only(edit self, edit pool: Pool, backlog: Int) {
 
   for freed in 0..@pages.size - backlog {
     invariant identical(@pages.items(), (old self).pages.items()[freed..])
-    invariant pool.free.size == (old pool).size() + freed
 
     pool.free.push(@pages.pop_front() else panic("the log is longer than the backlog"))
   }

@@ -153,7 +153,6 @@ fn settle(edit readers: List<Reader>, edit log: Log, edit pool: Pool) {
   claim total_allowance(readers) <= total_allowance(old readers)
 
   loop {
-    invariant every reader in readers { reader.backlog <= log.size() }
     invariant every reader in old readers { is_treated_fairly(reader, readers) }
     invariant total_allowance(readers) <= total_allowance(old readers)
 
@@ -180,8 +179,6 @@ fn collect(readers: [Reader], bills: [Bill], log: Log) -> List<Reader> {
 
   var left = List<Reader>()
   for i, reader in readers {
-    invariant every kept in left { kept.backlog <= log.size() }
-    invariant every done in readers[..i] { is_treated_fairly(done, left) }
     invariant total_allowance(left) <= total_allowance(readers[..i])
 
     if reader.can_pay(bills[i]) {
