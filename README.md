@@ -58,7 +58,8 @@ at least one.
 `bad-command`, `too-long`, `idle`, `server-full` or `shutting-down`.
 
 Charges are counted in 720720ths of a page, which divide exactly among up to 16 readers of a topic.
-Among more, a charge may be off its equal share by a few of those, but the total is still exact.
+Among more, `stats` rounds each share up or down to one of those, and the total is still exact.
+Whether a reader can pay is always decided by its exact share.
 
 ## Memory outside the pool
 There are 16 spare pages, which hold a new message while its readers are billed. Each connection
@@ -90,7 +91,8 @@ with the largest messages, for 1000 readers.
 | In src/ | |
 |-|-|
 | pages.stet | The pool, and the log of pages that holds a topic's messages |
-| billing.stet | Each reader's charge, from the sizes of the backlogs |
+| shares.stet | What an exact share is, for the claims |
+| billing.stet, fraction.stet | Each reader's charge, from the sizes of the backlogs |
 | topic.stet | A topic's readers, and what happens to those who can't pay |
 | broker.stet | All of the topics, and the granting of allowances |
 | hub.stet | Shares the broker among connections, and wakes them |

@@ -4,74 +4,245 @@
 // backlogs' sizes. The pages of the shortest backlog are held by all of the readers, the next
 // backlog's further pages by all but one, and so on. That gives each reader's charge in one step,
 // however many messages there are, and leaves no running totals to keep up to date.
+import ./fraction { Fraction }
+import ./shares {
+  can_pay, grains_per_page, grains_per_part, holders, is_ascending, page_cost, share, total_share,
+}
 
 // Charges are counted in parts of a page. Every number up to 16 divides this, so nothing is rounded
-// for up to 16 readers. With more, a part that's left over goes to the readers further behind.
+// for up to 16 readers.
 pub const parts_per_page = 720_720
+
+// An estimate counts in these, so it's seldom in doubt about which part a share falls in.
+const sliver_bits = 40
+const slivers_per_part = 1 << sliver_bits
 
 pub type Backlog = Int where 0 <= it <= 1 << 32  // in pages
 pub type Parts = Int where 0 <= it <= (1 << 32) * parts_per_page
 
-// The readers with shorter backlogs have paid `paid_by_others` toward this reader's pages. It
-// shares the rest with the readers after it, who make `sharers` with it.
-pub data Bill { paid_by_others: Parts, sharers: Size } where sharers >= 1
+// A reader's share, rounded up to a whole part, and how many readers hold its oldest page. An
+// allowance is a whole number of parts, so it covers the rounded share just if it covers the exact
+// one.
+pub data Bill { parts: Parts = 0, is_rounded: Bool = false, sharers: Size = 1 }
 
-pub fn Bill.charge(self, backlog: Backlog) -> Int {
-  (backlog * parts_per_page - @paid_by_others) / @sharers
+// Whether the bill asks for no more than is owed.
+pub spec fn Bill.is_fair(self, backlogs: [Int], backlog: Int) -> Bool {
+  (@parts - 1) * grains_per_part() < share(backlogs, backlog)
+    and 1 <= @sharers <= backlogs.size
+    and (backlog == 0 or @sharers <= holders(backlogs, backlog))
 }
 
-pub spec fn is_ascending(backlogs: [Backlog]) -> Bool {
-  every i in 0..backlogs.size, j in i..backlogs.size { backlogs[i] <= backlogs[j] }
+pub spec fn Bill.is_exact(self, backlogs: [Int], backlog: Int) -> Bool {
+  @is_fair(backlogs, backlog)
+    and share(backlogs, backlog) <= @parts * grains_per_part()
+    and @is_rounded == (share(backlogs, backlog) < @parts * grains_per_part())
 }
 
-// What the first `count` readers pay between them.
-pub spec fn paid_by_first(backlogs: [Backlog], count: Int) -> Int {
-  if not 1 <= count <= backlogs.size { return 0 }
-  paid = paid_by_first(backlogs, count - 1)
-  paid + (backlogs[count - 1] * parts_per_page - paid) / (backlogs.size - count + 1)
+// Whether the bill shows that its reader can't pay, even after dropping some pages. A reader may
+// turn out to need to drop more than this suggests, but never less.
+pub fn Bill.is_over(self, allowance: Backlog, dropped: Backlog = 0) -> Bool {
+  i128(@parts - 1 - allowance * parts_per_page) * @sharers >= dropped * parts_per_page
 }
 
-pub spec fn charge_of(backlogs: [Backlog], reader: Int) -> Int {
-  paid_by_first(backlogs, reader + 1) - paid_by_first(backlogs, reader)
+pub proof fn Bill.shows_debt(
+  self,
+  backlogs: [Backlog],
+  backlog: Backlog,
+  kept: Backlog,
+  allowance: Backlog,
+) {
+  require @is_fair(backlogs, backlog), kept <= backlog, @is_over(allowance, backlog - kept)
+  claim not can_pay(backlogs, kept, allowance)
+
+  spec excess = @parts - 1 - allowance * parts_per_page
+  if kept < backlog {
+    shares.saving_is_limited(backlogs, backlog, kept, @sharers)
+    shares.page_divides_exactly(@sharers)
+    prove excess * @sharers * grains_per_part()
+      >= (backlog - kept) * parts_per_page * grains_per_part()
+    prove excess * grains_per_part() * @sharers >= (backlog - kept) * page_cost(@sharers) * @sharers
+    prove excess * grains_per_part() >= (backlog - kept) * page_cost(@sharers)
+  }
 }
 
-pub fn bills(backlogs: [Backlog]) -> List<Bill> {
+pub data Estimate { bills: List<Bill>, is_exact: Bool }
+
+// Bills the readers quickly. If a share is too close to a whole part to tell which side it's on,
+// its bill may be a part too low, and the estimate says that it isn't exact.
+pub fn estimate(backlogs: [Backlog]) -> Estimate {
   proved require is_ascending(backlogs)
-  claim result.size == backlogs.size
-  claim every i, bill in result { bill.charge(backlogs[i]) == charge_of(backlogs, i) }
-
-  // Nobody pays more than it would alone.
-  claim every i, backlog in backlogs { 0 <= charge_of(backlogs, i) <= backlog * parts_per_page }
-
-  var list = List<Bill>(), paid: Parts = 0
-  list.reserve(backlogs.size)
-  for i, backlog in backlogs {
-    invariant list.size == i and paid == paid_by_first(backlogs, i)
-    invariant i == 0 or paid <= backlogs[i - 1] * parts_per_page
-    invariant every j in 0..i { list[j].charge(backlogs[j]) == charge_of(backlogs, j) }
-
-    bill = Bill { paid_by_others: paid, sharers: backlogs.size - i }
-    list.push(bill)
-    paid += bill.charge(backlog)
+  claim result.bills.size == backlogs.size
+  claim every i, bill in result.bills { bill.is_fair(backlogs, backlogs[i]) }
+  claim if result.is_exact {
+    every i, bill in result.bills { bill.is_exact(backlogs, backlogs[i]) }
   }
 
-  list
+  var bills = List<Bill>(), bill = Bill {}, billed: Backlog = 0, is_exact = true
+  var low: i128 = 0, high: i128 = 0  // The share of `billed` pages is between these, in slivers.
+  bills.reserve(backlogs.size)
+  for i, backlog in backlogs {
+    invariant bills.size == i and billed == if i == 0 { 0 } else { backlogs[i - 1] }
+    invariant 0 <= low <= high <= billed * parts_per_page * slivers_per_part
+    invariant low * grains_per_part()
+      <= share(backlogs, billed) * slivers_per_part
+      <= high * grains_per_part()
+    invariant i == backlogs.size or bill.is_fair(backlogs, billed)
+    invariant i == backlogs.size or not is_exact or bill.is_exact(backlogs, billed)
+    invariant every j in 0..i { bills[j].is_fair(backlogs, backlogs[j]) }
+    invariant if is_exact {
+      every j in 0..i { bills[j].is_exact(backlogs, backlogs[j]) }
+    }
+
+    if backlog > billed {
+      sharers = backlogs.size - i
+      proof shares.share_of_next(backlogs, i, backlog)
+      (least, most) = slivers_each(backlog - billed, sharers)
+      low += least
+      high += most
+      billed = backlog
+      bill = rounded_up(low, sharers)
+      if bill != rounded_up(high, sharers) { is_exact = false }
+    }
+
+    bills.push(bill)
+  }
+
+  Estimate { bills, is_exact }
 }
 
+// Returns an equal share of some pages in slivers, rounded down and rounded up.
+fn slivers_each(pages: Backlog, sharers: Size) -> (i128, i128) {
+  require sharers >= 1
+  claim 0 <= result.0 <= result.1 <= pages * parts_per_page * slivers_per_part
+  claim result.0 * grains_per_part()
+    <= pages * page_cost(sharers) * slivers_per_part
+    <= result.1 * grains_per_part()
+
+  cost = i128(pages * parts_per_page) * slivers_per_part
+  least = cost / sharers
+  most = if least * sharers == cost { least } else { least + 1 }
+  proof {
+    shares.page_divides_exactly(sharers)
+    scales_bounds(least, most, cost, sharers, pages * page_cost(sharers) * slivers_per_part)
+  }
+
+  (least, most)
+}
+
+proof fn scales_bounds(least: Int, most: Int, cost: Int, sharers: Int, grains: Int) {
+  require sharers >= 1,
+    least * sharers <= cost <= most * sharers,
+    grains * sharers == cost * grains_per_part()
+  claim least * grains_per_part() <= grains <= most * grains_per_part()
+
+  prove least * sharers * grains_per_part()
+    <= cost * grains_per_part()
+    <= most * sharers * grains_per_part()
+}
+
+fn rounded_up(slivers: i128, sharers: Size) -> Bill {
+  require 0 <= slivers <= (1 << 32) * parts_per_page * slivers_per_part
+  claim result.sharers == sharers
+  claim (result.parts - 1) * slivers_per_part < slivers <= result.parts * slivers_per_part
+  claim result.is_rounded == (slivers < result.parts * slivers_per_part)
+
+  whole = slivers >> sliver_bits
+  is_rounded = whole * slivers_per_part != slivers
+  Bill { parts: Int(whole) + Int(is_rounded), is_rounded, sharers }
+}
+
+// Bills the readers with fractions of any size. That's slow, so it's only for an estimate in doubt.
+pub fn exact_bills(backlogs: [Backlog]) -> List<Bill> {
+  proved require is_ascending(backlogs)
+  claim result.size == backlogs.size
+  claim every i, bill in result { bill.is_exact(backlogs, backlogs[i]) }
+
+  var bills = List<Bill>(), bill = Bill {}, billed: Backlog = 0, total = Fraction()
+  for i, backlog in backlogs {
+    invariant bills.size == i and billed == if i == 0 { 0 } else { backlogs[i - 1] }
+    invariant total.equals(share(backlogs, billed), grains_per_part())
+    invariant total.ceiling <= billed * parts_per_page
+    invariant i == backlogs.size or bill.is_exact(backlogs, billed)
+    invariant every j in 0..i { bills[j].is_exact(backlogs, backlogs[j]) }
+
+    if backlog > billed {
+      sharers = backlogs.size - i
+      cost = (backlog - billed) * parts_per_page
+      sum = total.plus(cost, sharers)
+      proof {
+        shares.share_of_next(backlogs, i, backlog)
+        shares.page_divides_exactly(sharers)
+        total.adds_up(
+          sum,
+          cost,
+          sharers,
+          share(backlogs, billed),
+          (backlog - billed) * page_cost(sharers),
+          grains_per_part(),
+        )
+        sum.rounds_up(share(backlogs, backlog), grains_per_part())
+      }
+
+      total = sum
+      billed = backlog
+      bill = Bill { parts: total.ceiling, is_rounded: not total.is_whole(), sharers }
+    }
+
+    bills.push(bill)
+  }
+
+  bills
+}
+
+// Rounds each share up or down to a whole part, so that the total stays exact. Those that go up are
+// the readers further behind.
 pub fn charges(backlogs: [Backlog]) -> List<Parts> {
   proved require is_ascending(backlogs)
   claim result.size == backlogs.size
-  claim every i, charge in result { charge == charge_of(backlogs, i) }
+  claim every i, charge in result { is_within_a_part(charge, share(backlogs, backlogs[i])) }
 
   // The charges add up exactly to the pages that are held.
   claim result.sum() == (backlogs.last() else 0) * parts_per_page
 
-  var list = List<Parts>()
-  for i, bill in bills(backlogs) {
-    invariant list.size == i and list.sum() == paid_by_first(backlogs, i)
+  Estimate { bills: estimated, is_exact } = estimate(backlogs)
+  bills = if is_exact { estimated } else { exact_bills(backlogs) }
+  held = (backlogs.last() else 0) * parts_per_page
+  proof {
+    shares.shares_add_up(backlogs)
+    bills_add_up(bills, backlogs, bills.size)
+    prove bills.sum(bill => bill.parts) - bills.count(bill => bill.is_rounded)
+      <= held
+      <= bills.sum(bill => bill.parts)
+  }
 
-    list.push(bill.charge(backlogs[i]))
+  var list = List<Parts>(), surplus = bills.sum(bill => bill.parts) - held
+  for i, bill in bills {
+    invariant list.size == i and 0 <= surplus <= bills[i..].count(each => each.is_rounded)
+    invariant list.sum() + bills[i..].sum(each => each.parts) == held + surplus
+    invariant every j in 0..i { is_within_a_part(list[j], share(backlogs, backlogs[j])) }
+
+    discount = Int(bill.is_rounded and surplus > 0)
+    surplus -= discount
+    list.push(bill.parts - discount)
   }
 
   list
+}
+
+pub spec fn is_within_a_part(charge: Int, grains: Int) -> Bool {
+  (charge - 1) * grains_per_part() < grains < (charge + 1) * grains_per_part()
+}
+
+proof fn bills_add_up(bills: [Bill], backlogs: [Backlog], count: Int) {
+  require 0 <= count <= bills.size == backlogs.size
+  require every i, bill in bills { bill.is_exact(backlogs, backlogs[i]) }
+
+  spec parts = bills[..count].sum(bill => bill.parts)
+  claim (parts - bills[..count].count(bill => bill.is_rounded)) * grains_per_part()
+    <= total_share(backlogs, backlogs[..count])
+    <= parts * grains_per_part()
+
+  decreases count
+
+  if count > 0 { bills_add_up(bills, backlogs, count - 1) }
 }

@@ -26,11 +26,31 @@ test "up to 16 readers each pay exactly an equal share of each page" (sizes: Lis
   for i, charge in charges(backlogs) { expect F64(charge) == plain_charge(backlogs, backlogs[i]) }
 }
 
-test "among many readers, a charge is rounded by less than ten parts" {
+test "among many readers, a charge is rounded by less than a part" {
   count = each(17, 101, 1000, 4096)
   longest = each(1, 7, 40)
   backlogs: List<Backlog> = List.filled_by(count, i => 1 + i * i % longest).sorted().map(n => n)
   exact = List.filled_by(longest + 1, backlog => plain_charge(backlogs, backlog))
-  for i, charge in charges(backlogs) { expect (F64(charge) - exact[backlogs[i]]).abs() < 10.0 }
+  for i, charge in charges(backlogs) { expect (F64(charge) - exact[backlogs[i]]).abs() < 1.0 }
   expect charges(backlogs).sum() == backlogs[count - 1] * page
 }
+
+test "an estimate agrees with the exact bills, or says that it may be a part too low" (
+  groups: List<(ShortBacklog, ShortBacklog)>,
+) {
+  backlogs: List<Backlog> = groups.first_items(8)
+    .flat_map(((count, size)) => List.filled(count, size))
+    .sorted()
+    .map(size => size)
+  quick = estimate(backlogs)
+  exact = exact_bills(backlogs)
+  if quick.is_exact { expect quick.bills == exact }
+  for i, bill in exact { expect 0 <= bill.parts - quick.bills[i].parts <= 1 }
+}
+
+// Exact bills are slow, so ordinary backlogs mustn't need them.
+expect estimate(List.filled(1000, 16_000)).is_exact
+expect estimate(List.filled_by(4096, i => i)).is_exact
+
+// 2/34 + 16/17 is a whole page.
+expect not estimate(List.filled_by(34, i => if i < 17 { 2 } else { 18 })).is_exact

@@ -3,9 +3,10 @@
 // from a reader who can't pay.
 import random
 
-const model_pool = 12
+const small_pool = 12
+const large_pool = 60  // That's enough readers for their shares to be rounded.
 const model_max_allowance = 5
-const unit = 27_720  // Every possible number of readers divides this.
+const unit: i128 = 9_690_712_164_777_231_700_912_800  // Every number up to 60 divides this.
 
 type Name = news | sport
 type Body = empty | short | full_page | just_over_a_page | three_pages
@@ -34,12 +35,14 @@ data Member {
 }
 
 // A member's id is its position plus one.
-type Model { sent: List<Sent> = [], members: List<Member> = [] }
+type Model { pool: Pages, sent: List<Sent> = [], members: List<Member> = [] }
 
 fn Model.holders(self, message: Int) -> Int { @members.count(member => member.unread.has(message)) }
 
-fn Model.charge(self, member: Member) -> Int {
-  member.unread.sum(message => @sent[message].pages * unit / @holders(message))
+fn Model.charge(self, member: Member) -> i128 {
+  var total: i128 = 0
+  for message in member.unread { total += @sent[message].pages * unit / @holders(message) }
+  total
 }
 
 fn Model.granted(self) -> Int {
@@ -79,7 +82,7 @@ fn take_step(edit broker: Broker, edit model: Model, step: Step) {
         expect broker.subscribe(
           name.name, :this_machine, allowance, policy,
         ) fails :allowance_too_large
-      } else if model.granted() + allowance > model_pool {
+      } else if model.granted() + allowance > model.pool {
         expect broker.subscribe(name.name, :this_machine, allowance, policy) fails :pool_exhausted
       } else {
         model.members.push(Member { name, allowance, policy })
@@ -134,19 +137,25 @@ fn expect_agreement(broker: Broker, model: Model) {
     expect member.is_connected and account.topic == member.name.name
     expect account.reader.backlog == member.unread.sum(message => model.sent[message].pages)
     expect account.reader.lost == member.lost
-    expect account.charge * unit == model.charge(member) * parts_per_page
+
+    // So a share that's a whole number of parts, as all are in the small pool, is charged exactly.
+    expect -unit < account.charge * unit - model.charge(member) * parts_per_page < unit
   }
+
+  expect report.accounts.sum(account => account.charge) == model.used() * parts_per_page
 }
 
-fn compare_with_model(steps: [Step]) {
-  var broker = Broker(model_pool, model_max_allowance), model = Model {}
+fn compare_with_model(pool: Pages, steps: [Step]) {
+  var broker = Broker(pool, model_max_allowance), model = Model { pool }
   for step in steps {
     take_step(edit broker, edit model, step)
     expect_agreement(broker, model)
   }
 }
 
-test "the broker agrees with a plain model" (steps: List<Step>) { compare_with_model(steps) }
+test "the broker agrees with a plain model" (steps: List<Step>) {
+  compare_with_model(small_pool, steps)
+}
 
 // Generated steps seldom fill the pool, so these are weighted toward many readers who fall behind.
 fn crowded_step(edit rng: random.Rng) -> Step {
@@ -162,7 +171,21 @@ fn crowded_step(edit rng: random.Rng) -> Step {
 
 test "the broker agrees with the model through long, crowded runs" {
   var rng = random.new(u64(each(0..100)))
-  compare_with_model(List.filled_by(300, _ => crowded_step(edit rng)))
+  compare_with_model(small_pool, List.filled_by(300, _ => crowded_step(edit rng)))
+}
+
+// Readers arrive in two groups of the same size, so many shares come to exactly an allowance.
+test "the broker agrees with the model when shares are rounded" {
+  group = each(17, 19, 23, 27)
+  late_messages = each(2, 3, 6)
+  var rng = random.new(u64(group * late_messages)), steps = List<Step>()
+  for message_count in [group - late_messages / 2, late_messages] {
+    for _ in 0..group { steps.push(:subscribe(:news, 1, Policy.all[rng.below(2)])) }
+    for _ in 0..message_count { steps.push(:publish(:news, :short)) }
+  }
+
+  for _ in 0..60 { steps.push(crowded_step(edit rng)) }
+  compare_with_model(large_pool, steps)
 }
 
 test "another machine gets half of the pool, however many connections it opens" {

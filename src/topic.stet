@@ -1,6 +1,7 @@
 // One topic: its stored messages, its readers, and what happens to a reader who can't pay.
-import ./billing { Backlog, Bill, Parts, charge_of, is_ascending, parts_per_page }
+import ./billing { Backlog, Bill, Parts, parts_per_page }
 import ./pages { Log, Message, Pool, pages_for }
+import ./shares { can_pay, is_ascending }
 
 pub const max_pool_pages = 1 << 24  // 64 GiB
 
@@ -37,9 +38,7 @@ fn backlogs(readers: [Reader]) -> List<Backlog> { readers.map(reader => reader.b
 fn longest_backlog(readers: [Reader]) -> Backlog { readers.last()?.backlog else 0 }
 
 spec fn everyone_can_pay(readers: [Reader]) -> Bool {
-  every i, reader in readers {
-    charge_of(backlogs(readers), i) <= reader.allowance * parts_per_page
-  }
+  every reader in readers { can_pay(backlogs(readers), reader.backlog, reader.allowance) }
 }
 
 pub spec fn total_allowance(readers: [Reader]) -> Int { readers.sum(reader => reader.allowance) }
@@ -65,7 +64,21 @@ pub fn Topic.new() -> Topic {
 pub fn Topic.used_pages(self) -> Size {
   claim result <= total_allowance(@readers)
 
+  proof {
+    shares.shares_add_up(backlogs(@readers))
+    allowances_cover_shares(@readers, @readers.size)
+  }
+
   @log.size()
+}
+
+proof fn allowances_cover_shares(readers: [Reader], count: Int) {
+  require everyone_can_pay(readers), 0 <= count <= readers.size
+  claim shares.total_share(backlogs(readers), backlogs(readers)[..count])
+    <= total_allowance(readers[..count]) * shares.grains_per_page()
+  decreases count
+
+  if count > 0 { allowances_cover_shares(readers, count - 1) }
 }
 
 pub fn Topic.granted_pages(self) -> Int {
@@ -157,22 +170,59 @@ fn settle(edit readers: List<Reader>, edit log: Log, edit pool: Pool) {
     invariant total_allowance(readers) <= total_allowance(old readers)
 
     readers.sort_by_int(reader => reader.backlog)
-    bills = billing.bills(backlogs(readers))
-    if every i, reader in readers { reader.can_pay(bills[i]) } { break }
+    bills = bills_if_overdrawn(readers) else break
     readers = collect(readers, bills, log)
   }
 
   log.keep_only(edit pool, longest_backlog(readers))
 }
 
-// Presents each reader with its bill, and returns those who are left.
-fn collect(readers: [Reader], bills: [Bill], log: Log) -> List<Reader> {
-  require bills.size == readers.size
-  proved require every reader in readers { reader.backlog <= log.size() }
-  proved require every i, reader in readers {
-    if could_pay_alone(reader) { reader.can_pay(bills[i]) }
+// Returns none if everyone can pay. An estimate is enough for as long as it finds someone who
+// can't, so a long run of losses doesn't need exact bills at each round.
+fn bills_if_overdrawn(readers: [Reader]) -> List<Bill>? {
+  proved require is_ascending(backlogs(readers))
+  claim if result is some(bills) {
+    are_fair(bills, readers) and is_overdrawn(readers, bills)
+  } else {
+    everyone_can_pay(readers)
   }
 
+  estimate = billing.estimate(backlogs(readers))
+  if is_overdrawn(readers, estimate.bills) { return estimate.bills }
+  if estimate.is_exact { return none }
+
+  bills = billing.exact_bills(backlogs(readers))
+  if is_overdrawn(readers, bills) { return bills }
+  prove everyone_can_pay(readers) by { exact_bills_are_paid(readers, bills) }
+  none
+}
+
+proof fn exact_bills_are_paid(readers: [Reader], bills: [Bill]) {
+  require bills.size == readers.size, not is_overdrawn(readers, bills)
+  require every i, bill in bills { bill.is_exact(backlogs(readers), backlogs(readers)[i]) }
+  claim everyone_can_pay(readers)
+
+  prove every i, reader in readers { bills[i].parts <= reader.allowance * parts_per_page }
+  prove every i, reader in readers {
+    bills[i].parts * shares.grains_per_part() <= reader.allowance * shares.grains_per_page()
+  }
+}
+
+fn is_overdrawn(readers: [Reader], bills: [Bill]) -> Bool {
+  require bills.size == readers.size
+
+  any i, reader in readers { bills[i].is_over(reader.allowance) }
+}
+
+spec fn are_fair(bills: [Bill], readers: [Reader]) -> Bool {
+  bills.size == readers.size
+    and every i, reader in readers { bills[i].is_fair(backlogs(readers), reader.backlog) }
+}
+
+// Presents each reader with its bill, and returns those who are left.
+fn collect(readers: [Reader], bills: [Bill], log: Log) -> List<Reader> {
+  proved require are_fair(bills, readers)
+  proved require every reader in readers { reader.backlog <= log.size() }
   claim every reader in result { reader.backlog <= log.size() }
   claim every reader in readers { is_treated_fairly(reader, result) }
   claim total_allowance(result) <= total_allowance(readers)
@@ -181,7 +231,7 @@ fn collect(readers: [Reader], bills: [Bill], log: Log) -> List<Reader> {
   for i, reader in readers {
     invariant total_allowance(left) <= total_allowance(readers[..i])
 
-    if reader.can_pay(bills[i]) {
+    if not bills[i].is_over(reader.allowance) {
       left.push(reader)
     } else if reader.policy is :drop {
       left.push(reader.trimmed_to_pay(bills[i], log))
@@ -191,8 +241,6 @@ fn collect(readers: [Reader], bills: [Bill], log: Log) -> List<Reader> {
   left
 }
 
-fn Reader.can_pay(self, bill: Bill) -> Bool { bill.charge(@backlog) <= @allowance * parts_per_page }
-
 // A reader's newer pages have at least as many sharers as its oldest, so dropping them saves it no
 // more than this bill suggests. It may have to drop more in the next round, but never drops too
 // much.
@@ -201,7 +249,8 @@ fn Reader.trimmed_to_pay(take self, bill: Bill, log: Log) -> Reader {
   claim result.id == old @id and result.allowance == old @allowance and result.policy == old @policy
   claim result.backlog <= old @backlog
 
-  while not @can_pay(bill) {
+  billed = @backlog
+  while @backlog > @allowance and bill.is_over(@allowance, dropped: billed - @backlog) {
     @backlog -= log.oldest_pages(@backlog)
     @lost += 1
   }

@@ -93,3 +93,48 @@ test "a message that's too large for a reader takes its older ones with it" {
   expect bench.next(0) == "nothing after 2 lost"
   expect bench.next(0) == "nothing"
 }
+
+test "readers who owe exactly their allowance stay, though their shares aren't whole parts" {
+  policy = each(Policy.all)
+  var bench = bench_with(List.filled(17, (1, policy)))
+  bench.publish(List.filled(16, "old"))
+  for id in 17..34 { bench.join(id, 1, policy) }
+  bench.publish(["a", "b"])
+
+  // Each of the first 17 owes 16/17 + 2/34.
+  for id in 0..17 { expect bench.charge(id) == page }
+  expect bench.next(0) == "old"
+}
+
+// Their product is over 10^22, so one over it is less than an estimate can resolve.
+const primes = [17, 19, 23, 29, 31, 37, 41, 43, 47, 53, 59, 61, 67, 71, 73]
+
+// How many pages `prime` readers have to share, so that the shares for all of the primes add up to
+// a whole number of pages and `offset` over their product.
+fn pages_shared_by(prime: Int, offset: Int) -> Int {
+  var others = 1
+  for other in primes {
+    if other != prime { others = others * other % prime }
+  }
+
+  for count in 1..prime {
+    if (count * others - offset) % prime == 0 { return count }
+  }
+
+  panic("a prime has an inverse")
+}
+
+test "the least amount over an allowance is too much, and the least amount under it isn't" {
+  offset = each(-1, 1)
+  owed = primes.sum(prime => pages_shared_by(prime, offset) * 1000 / prime).ceil_div(1000)
+  var bench = Bench { pool: Pool(600) }
+  for id in 0..17 { bench.join(id, owed, :disconnect) }
+  for prime in primes {
+    for id in bench.topic.readers.size..prime { bench.join(id, 600, :drop) }
+    expect bench.charge(0) is not none
+    bench.publish(List.filled(pages_shared_by(prime, offset), "a"))
+  }
+
+  expect bench.topic.readers.size == if offset < 0 { 73 } else { 56 }
+  expect bench.topic.charges().sum() == bench.topic.used_pages() * page
+}
