@@ -92,6 +92,7 @@ pub fn Broker.subscribe(
   policy: Policy,
 ) -> ReaderId fails Refusal {
   claim if succeeds { is_fair_to_others(old self, self, result) } else { identical(self, old self) }
+  claim terminates
 
   if allowance > @max_allowance { fail Refusal.allowance_too_large }
   if @is_over_quota(origin, allowance) { fail Refusal.address_over_quota }
@@ -105,6 +106,7 @@ pub fn Broker.subscribe(
 // It's safe to call this for a reader that has already gone.
 pub fn Broker.leave(edit self, name: Str, id: ReaderId) {
   claim is_fair_to_others(old self, self, id)
+  claim terminates
 
   edit entry = @topics.get(name) else return
   entry.leave(edit @pool, id)
@@ -124,6 +126,8 @@ pub fn Broker.publish(edit self, name: Str, message: Message) -> Size {
     other == name or @readers_of(other) == (old self).readers_of(other)
   }
 
+  claim terminates
+
   edit entry = @topics.get(name) else return 0
   reader_count = entry.readers.size
   entry.publish(edit @pool, message)
@@ -134,6 +138,7 @@ pub fn Broker.publish(edit self, name: Str, message: Message) -> Size {
 // Returns none if the reader has been disconnected.
 pub fn Broker.next(edit self, name: Str, id: ReaderId) -> Delivery? {
   claim is_fair_to_others(old self, self, id)
+  claim terminates
 
   edit entry = @topics.get(name) else return none
   delivery = entry.next(edit @pool, id)
@@ -148,6 +153,8 @@ pub fn Broker.report(self) -> Report {
   claim every account in result.accounts {
     account.charge <= account.reader.allowance * parts_per_page
   }
+
+  claim terminates
 
   var accounts = List<Account>()
   spec entries = @topics.entry_list()

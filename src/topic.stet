@@ -43,6 +43,8 @@ spec fn everyone_can_pay(readers: [Reader]) -> Bool {
 
 pub spec fn total_allowance(readers: [Reader]) -> Int { readers.sum(reader => reader.allowance) }
 
+spec fn total_backlog(readers: [Reader]) -> Int { readers.sum(reader => reader.backlog) }
+
 spec fn could_pay_alone(reader: Reader) -> Bool { reader.backlog <= reader.allowance }
 
 // What's promised to a reader, whatever the others do. `before` is the reader as it would be if
@@ -164,8 +166,10 @@ fn settle(edit readers: List<Reader>, edit log: Log, edit pool: Pool) {
   claim pool.size() + log.size() == (old pool).size() + (old log).size()
   claim every reader in old readers { is_treated_fairly(reader, readers) }
   claim total_allowance(readers) <= total_allowance(old readers)
+  claim terminates
 
   loop {
+    decreases total_backlog(readers)
     invariant every reader in old readers { is_treated_fairly(reader, readers) }
     invariant total_allowance(readers) <= total_allowance(old readers)
 
@@ -226,10 +230,21 @@ fn collect(readers: [Reader], bills: [Bill], log: Log) -> List<Reader> {
   claim every reader in result { reader.backlog <= log.size() }
   claim every reader in readers { is_treated_fairly(reader, result) }
   claim total_allowance(result) <= total_allowance(readers)
+  claim if is_overdrawn(readers, bills) { total_backlog(result) < total_backlog(readers) }
 
   var left = List<Reader>()
   for i, reader in readers {
     invariant total_allowance(left) <= total_allowance(readers[..i])
+    invariant total_backlog(left) <= total_backlog(readers[..i])
+    invariant every j in 0..i {
+      if bills[j].is_over(readers[j].allowance) {
+        total_backlog(left) < total_backlog(readers[..i])
+      }
+    }
+
+    proof if bills[i].is_over(reader.allowance) {
+      bills[i].shows_debt(backlogs(readers), reader.backlog, reader.backlog, reader.allowance)
+    }
 
     if not bills[i].is_over(reader.allowance) {
       left.push(reader)
@@ -248,6 +263,9 @@ fn Reader.trimmed_to_pay(take self, bill: Bill, log: Log) -> Reader {
   require @backlog <= log.size()
   claim result.id == old @id and result.allowance == old @allowance and result.policy == old @policy
   claim result.backlog <= old @backlog
+  claim if old @backlog > old @allowance and bill.is_over(old @allowance) {
+    result.backlog < old @backlog
+  }
 
   billed = @backlog
   while @backlog > @allowance and bill.is_over(@allowance, dropped: billed - @backlog) {

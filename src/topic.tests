@@ -138,3 +138,25 @@ test "the least amount over an allowance is too much, and the least amount under
   expect bench.topic.readers.size == if offset < 0 { 73 } else { 56 }
   expect bench.topic.charges().sum() == bench.topic.used_pages() * page
 }
+
+// With a message between one reader and the next, the first of `count` readers owes 1 + 1/2 + ... +
+// 1/count. This is the largest allowance that's less than that.
+fn too_little_to_be_first(count: Int) -> Int {
+  var owed = 0.0
+  for sharers in 1..=count { owed += 1.0 / F64(sharers) }
+  owed.ceil().to_int_clamped(2, 100) - 1
+}
+
+test "one departure can bring down a long chain of readers, each after the last" {
+  var bench = Bench { pool: Pool(300) }
+  bench.join(0, 300, :drop)
+  for id in 1..=200 {
+    bench.join(id, too_little_to_be_first(201 - id), :disconnect)
+    bench.publish(["a"])
+  }
+
+  expect bench.topic.readers.size == 201
+  bench.topic.leave(edit bench.pool, 0)
+  expect bench.topic.readers.map(reader => reader.id) == [200]
+  expect bench.pool.size() == 299
+}
