@@ -2,8 +2,8 @@
 import ./billing { Parts, parts_per_page }
 import ./pages { Message, Pool, max_message_pages, pages_for }
 import ./topic {
-  Allowance, Delivery, Origin, Policy, Reader, ReaderId, Topic, is_treated_fairly, max_pool_pages,
-  total_allowance,
+  Allowance, Delivery, Origin, Policy, Reader, ReaderId, Topic, has_id, is_treated_fairly,
+  max_pool_pages, total_allowance,
 }
 
 // A message is stored before its readers are billed for it, so there's room for one beyond the
@@ -36,6 +36,10 @@ pub type Broker {
   // Every page is free or in a topic's log.
   claim @pool.size() + @topics.entry_list().sum(entry => entry.value.used_pages())
     == @pool_pages + spare_pages
+  // An id that has been given out is never given again.
+  claim every _, entry in @topics {
+    every reader in entry.readers { reader.id <= @last_id }
+  }
   // A name takes no memory once its readers have gone.
   claim every _, entry in @topics { not entry.readers.is_empty() }
 
@@ -92,6 +96,11 @@ pub fn Broker.subscribe(
   policy: Policy,
 ) -> ReaderId fails Refusal {
   claim if succeeds { is_fair_to_others(old self, self, result) } else { identical(self, old self) }
+  claim if succeeds { result == @last_id and @last_id == old @last_id + 1 }
+  claim if succeeds {
+    every other: Text { not has_id((old self).readers_of(other), result) }
+  }
+
   claim terminates
 
   if allowance > @max_allowance { fail Refusal.allowance_too_large }
@@ -106,6 +115,7 @@ pub fn Broker.subscribe(
 // It's safe to call this for a reader that has already gone.
 pub fn Broker.leave(edit self, name: Str, id: ReaderId) {
   claim is_fair_to_others(old self, self, id)
+  claim @last_id == old @last_id
   claim terminates
 
   edit entry = @topics.get(name) else return
@@ -126,6 +136,7 @@ pub fn Broker.publish(edit self, name: Str, message: Message) -> Size {
     other == name or @readers_of(other) == (old self).readers_of(other)
   }
 
+  claim @last_id == old @last_id
   claim terminates
 
   edit entry = @topics.get(name) else return 0
@@ -138,6 +149,7 @@ pub fn Broker.publish(edit self, name: Str, message: Message) -> Size {
 // Returns none if the reader has been disconnected.
 pub fn Broker.next(edit self, name: Str, id: ReaderId) -> Delivery? {
   claim is_fair_to_others(old self, self, id)
+  claim @last_id == old @last_id
   claim terminates
 
   edit entry = @topics.get(name) else return none

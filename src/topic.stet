@@ -32,6 +32,7 @@ pub type Topic { pub readonly readers: List<Reader> = [], log: Log = Log() }
   // The topic holds the pages that someone has yet to read, and no others.
   claim @log.size() == longest_backlog(@readers)
   claim everyone_can_pay(@readers)
+  claim has_distinct_ids(@readers)
 
 fn backlogs(readers: [Reader]) -> List<Backlog> { readers.map(reader => reader.backlog) }
 
@@ -42,6 +43,12 @@ spec fn everyone_can_pay(readers: [Reader]) -> Bool {
 }
 
 pub spec fn total_allowance(readers: [Reader]) -> Int { readers.sum(reader => reader.allowance) }
+
+spec fn has_distinct_ids(readers: [Reader]) -> Bool { readers.all_distinct(reader => reader.id) }
+
+pub spec fn has_id(readers: [Reader], id: ReaderId) -> Bool {
+  any reader in readers { reader.id == id }
+}
 
 spec fn total_backlog(readers: [Reader]) -> Int { readers.sum(reader => reader.backlog) }
 
@@ -102,6 +109,8 @@ pub fn Topic.charges(self) -> List<Parts> {
 // A new reader only gets the messages that are published from now on.
 pub fn Topic.join(edit self, edit pool: Pool, newcomer: Reader) {
   require newcomer.backlog == 0
+  proved require not has_id(@readers, newcomer.id)
+  claim every reader in @readers { reader.id == newcomer.id or has_id(old @readers, reader.id) }
   claim @readers.has(newcomer)
   claim every reader in old @readers { is_treated_fairly(reader, @readers) }
   claim total_allowance(@readers) <= total_allowance(old @readers) + newcomer.allowance
@@ -113,7 +122,9 @@ pub fn Topic.join(edit self, edit pool: Pool, newcomer: Reader) {
 
 // It's safe to call this for a reader that has already gone.
 pub fn Topic.leave(edit self, edit pool: Pool, id: ReaderId) {
+  claim not has_id(@readers, id)
   claim every reader in old @readers { reader.id == id or is_treated_fairly(reader, @readers) }
+  claim every reader in @readers { has_id(old @readers, reader.id) }
   claim total_allowance(@readers) <= total_allowance(old @readers)
   claim pool.size() + @used_pages() == (old pool).size() + (old self).used_pages()
 
@@ -128,6 +139,7 @@ pub fn Topic.publish(edit self, edit pool: Pool, message: Message) {
     is_treated_fairly(Reader { ..reader, backlog: reader.backlog + pages_for(message) }, @readers)
   }
 
+  claim every reader in @readers { has_id(old @readers, reader.id) }
   claim total_allowance(@readers) <= total_allowance(old @readers)
   claim pool.size() + @used_pages() == (old pool).size() + (old self).used_pages()
 
@@ -139,7 +151,9 @@ pub fn Topic.publish(edit self, edit pool: Pool, message: Message) {
 // Hands a reader its oldest message, which it then stops paying for. Returns none if the reader has
 // been disconnected.
 pub fn Topic.next(edit self, edit pool: Pool, id: ReaderId) -> Delivery? {
+  claim (result is not none) == has_id(old @readers, id)
   claim every reader in old @readers { reader.id == id or is_treated_fairly(reader, @readers) }
+  claim every reader in @readers { has_id(old @readers, reader.id) }
   claim total_allowance(@readers) <= total_allowance(old @readers)
   claim pool.size() + @used_pages() == (old pool).size() + (old self).used_pages()
 
@@ -161,6 +175,8 @@ pub fn Topic.next(edit self, edit pool: Pool, id: ReaderId) -> Delivery? {
 // in a later one, and a round can deal with them all at once.
 fn settle(edit readers: List<Reader>, edit log: Log, edit pool: Pool) {
   proved require every reader in readers { reader.backlog <= log.size() }
+  proved require has_distinct_ids(readers)
+  claim has_distinct_ids(readers) and every reader in readers { has_id(old readers, reader.id) }
   claim is_ascending(backlogs(readers)) and everyone_can_pay(readers)
   claim log.size() == longest_backlog(readers)
   claim pool.size() + log.size() == (old pool).size() + (old log).size()
@@ -170,6 +186,8 @@ fn settle(edit readers: List<Reader>, edit log: Log, edit pool: Pool) {
 
   loop {
     decreases total_backlog(readers)
+    invariant has_distinct_ids(readers)
+      and every reader in readers { has_id(old readers, reader.id) }
     invariant every reader in old readers { is_treated_fairly(reader, readers) }
     invariant total_allowance(readers) <= total_allowance(old readers)
 
@@ -227,6 +245,8 @@ spec fn are_fair(bills: [Bill], readers: [Reader]) -> Bool {
 fn collect(readers: [Reader], bills: [Bill], log: Log) -> List<Reader> {
   proved require are_fair(bills, readers)
   proved require every reader in readers { reader.backlog <= log.size() }
+  proved require has_distinct_ids(readers)
+  claim has_distinct_ids(result) and every reader in result { has_id(readers, reader.id) }
   claim every reader in result { reader.backlog <= log.size() }
   claim every reader in readers { is_treated_fairly(reader, result) }
   claim total_allowance(result) <= total_allowance(readers)
@@ -234,6 +254,7 @@ fn collect(readers: [Reader], bills: [Bill], log: Log) -> List<Reader> {
 
   var left = List<Reader>()
   for i, reader in readers {
+    invariant has_distinct_ids(left) and every kept in left { has_id(readers[..i], kept.id) }
     invariant total_allowance(left) <= total_allowance(readers[..i])
     invariant total_backlog(left) <= total_backlog(readers[..i])
     invariant every j in 0..i {
