@@ -47,6 +47,33 @@ spec fn Broker.readers_of(self, name: Str) -> [Reader] {
   if @topics.get(name) is some(entry) { entry.readers } else { [] }
 }
 
+spec fn Broker.granted(self) -> Int {
+  @topics.entry_list().sum(entry => total_allowance(entry.value.readers))
+}
+
+spec fn Broker.granted_to(self, origin: Origin) -> Int {
+  @topics.entry_list().sum(entry => allowance_from(origin, entry.value.readers))
+}
+
+spec fn allowance_from(origin: Origin, readers: [Reader]) -> Int {
+  claim result >= 0
+
+  readers.sum(reader => if reader.origin == origin { reader.allowance } else { 0 })
+}
+
+// The only reasons to refuse an allowance, in the order that they're given.
+spec fn Broker.refusal(self, origin: Origin, allowance: Int) -> Refusal? {
+  quota = max(@pool_pages / 2, @max_allowance)
+  if allowance > @max_allowance { return :allowance_too_large }
+  if origin is :remote(_) and @granted_to(origin) + allowance > quota { return :address_over_quota }
+  if @granted() + allowance > @pool_pages { return :pool_exhausted }
+  none
+}
+
+spec fn Broker.has_limits_of(self, other: Broker) -> Bool {
+  @pool_pages == other.pool_pages and @max_allowance == other.max_allowance
+}
+
 // Whether every reader but the one who acted has been given what it was promised.
 spec fn is_fair_to_others(before: Broker, after: Broker, actor: ReaderId) -> Bool {
   every name: Text {
@@ -57,6 +84,9 @@ spec fn is_fair_to_others(before: Broker, after: Broker, actor: ReaderId) -> Boo
 }
 
 pub fn Broker.new(pool_pages: Pages, max_allowance: Pages) -> Broker {
+  claim result.pool_pages == pool_pages and result.max_allowance == max_allowance
+  claim result.topics.is_empty()
+
   Broker { pool_pages, max_allowance, pool: Pool(pool_pages + spare_pages) }
 }
 
@@ -67,7 +97,7 @@ pub fn Broker.reader(self, name: Str, id: ReaderId) -> read Reader? {
 }
 
 fn Broker.granted_pages(self) -> Int {
-  claim result == @topics.entry_list().sum(entry => total_allowance(entry.value.readers))
+  claim result == @granted()
 
   var total = 0
   for _, entry in @topics { total += entry.granted_pages() }
@@ -77,10 +107,21 @@ fn Broker.granted_pages(self) -> Int {
 // Another machine can't take the whole pool by opening many connections. It may have half, or the
 // largest allowance if that's more.
 fn Broker.is_over_quota(self, origin: Origin, allowance: Allowance) -> Bool {
+  spec quota = max(@pool_pages / 2, @max_allowance)
+  claim result == (origin is :remote(_) and @granted_to(origin) + allowance > quota)
+
   if origin is :this_machine { return false }
   var room: Pages = max(@pool_pages / 2, @max_allowance)
-  for _, entry in @topics {
-    for reader in entry.readers {
+  spec entries = @topics.entry_list()
+  for at in 0..@topics.size {
+    invariant room
+      == quota - entries[..at].sum(entry => allowance_from(origin, entry.value.readers))
+
+    spec room_before = room
+    readers = @topics.value_at(at).readers
+    for i, reader in readers {
+      invariant room == room_before - allowance_from(origin, readers[..i])
+
       if reader.origin == origin { room = Pages.of(room - reader.allowance) else return true }
     }
   }
@@ -95,6 +136,18 @@ pub fn Broker.subscribe(
   allowance: Allowance,
   policy: Policy,
 ) -> ReaderId fails Refusal {
+  claim match (old self).refusal(origin, allowance) {
+    none => succeeds
+    some(:allowance_too_large) => fails :allowance_too_large
+    some(:address_over_quota) => fails :address_over_quota
+    some(:pool_exhausted) => fails :pool_exhausted
+  }
+
+  claim if succeeds {
+    @readers_of(name).has(Reader { id: result, origin, allowance, policy })
+  }
+
+  claim @has_limits_of(old self)
   claim if succeeds { is_fair_to_others(old self, self, result) } else { identical(self, old self) }
   claim if succeeds { result == @last_id and @last_id == old @last_id + 1 }
   claim if succeeds {
@@ -114,8 +167,9 @@ pub fn Broker.subscribe(
 
 // It's safe to call this for a reader that has already gone.
 pub fn Broker.leave(edit self, name: Str, id: ReaderId) {
+  claim not has_id(@readers_of(name), id)
   claim is_fair_to_others(old self, self, id)
-  claim @last_id == old @last_id
+  claim @has_limits_of(old self) and @last_id == old @last_id
   claim terminates
 
   edit entry = @topics.get(name) else return
@@ -136,7 +190,7 @@ pub fn Broker.publish(edit self, name: Str, message: Message) -> Size {
     other == name or @readers_of(other) == (old self).readers_of(other)
   }
 
-  claim @last_id == old @last_id
+  claim @has_limits_of(old self) and @last_id == old @last_id
   claim terminates
 
   edit entry = @topics.get(name) else return 0
@@ -149,7 +203,7 @@ pub fn Broker.publish(edit self, name: Str, message: Message) -> Size {
 // Returns none if the reader has been disconnected.
 pub fn Broker.next(edit self, name: Str, id: ReaderId) -> Delivery? {
   claim is_fair_to_others(old self, self, id)
-  claim @last_id == old @last_id
+  claim @has_limits_of(old self) and @last_id == old @last_id
   claim terminates
 
   edit entry = @topics.get(name) else return none
@@ -161,6 +215,7 @@ pub fn Broker.next(edit self, name: Str, id: ReaderId) -> Delivery? {
 // The pages in use are counted at the pool, and the charges are worked out from the backlogs.
 pub fn Broker.report(self) -> Report {
   claim result.accounts.sum(account => account.charge) == result.used_pages * parts_per_page
+  claim result.pool_pages == @pool_pages and result.granted_pages == @granted()
   claim result.used_pages <= result.granted_pages <= result.pool_pages
   claim every account in result.accounts {
     account.charge <= account.reader.allowance * parts_per_page
