@@ -1,5 +1,6 @@
 // One topic: its stored messages, its readers, and what happens to a reader who can't pay.
 import ./billing { Backlog, Bill, Parts, parts_per_page }
+import ./message_lists { is_whole, newest }
 import ./pages { Log, Message, Pool, pages_for }
 import ./shares { can_pay, is_ascending }
 
@@ -33,6 +34,7 @@ pub type Topic { pub readonly readers: List<Reader> = [], log: Log = Log() }
   claim @log.size() == longest_backlog(@readers)
   claim everyone_can_pay(@readers)
   claim has_distinct_ids(@readers)
+  claim have_whole_messages(@readers, @log)
 
 fn backlogs(readers: [Reader]) -> List<Backlog> { readers.map(reader => reader.backlog) }
 
@@ -48,6 +50,13 @@ spec fn has_distinct_ids(readers: [Reader]) -> Bool { readers.all_distinct(reade
 
 pub spec fn has_id(readers: [Reader], id: ReaderId) -> Bool {
   any reader in readers { reader.id == id }
+}
+
+// Whether each backlog begins at the start of one of the log's messages.
+spec fn have_whole_messages(readers: [Reader], log: Log) -> Bool {
+  every reader in readers {
+    reader.backlog <= log.size() and is_whole(log.messages, reader.backlog)
+  }
 }
 
 spec fn total_backlog(readers: [Reader]) -> Int { readers.sum(reader => reader.backlog) }
@@ -143,6 +152,13 @@ pub fn Topic.publish(edit self, edit pool: Pool, message: Message) {
   claim total_allowance(@readers) <= total_allowance(old @readers)
   claim pool.size() + @used_pages() == (old pool).size() + (old self).used_pages()
 
+  prove every reader in @readers {
+    newest(@log.messages + [message], reader.backlog + pages_for(message))
+      == newest(@log.messages, reader.backlog) + [message]
+  } by {
+    message_lists.newest_after_append(@log.messages, message, reader.backlog)
+  }
+
   @log.append(edit pool, message)
   for edit reader in @readers { reader.backlog += pages_for(message) }
   settle(edit @readers, edit @log, edit pool)
@@ -174,11 +190,11 @@ pub fn Topic.next(edit self, edit pool: Pool, id: ReaderId) -> Delivery? {
 // A share never falls because someone else lets go. So a reader who can't pay in one round couldn't
 // in a later one, and a round can deal with them all at once.
 fn settle(edit readers: List<Reader>, edit log: Log, edit pool: Pool) {
-  proved require every reader in readers { reader.backlog <= log.size() }
+  proved require have_whole_messages(readers, log)
   proved require has_distinct_ids(readers)
   claim has_distinct_ids(readers) and every reader in readers { has_id(old readers, reader.id) }
   claim is_ascending(backlogs(readers)) and everyone_can_pay(readers)
-  claim log.size() == longest_backlog(readers)
+  claim log.size() == longest_backlog(readers) and have_whole_messages(readers, log)
   claim pool.size() + log.size() == (old pool).size() + (old log).size()
   claim every reader in old readers { is_treated_fairly(reader, readers) }
   claim total_allowance(readers) <= total_allowance(old readers)
@@ -194,6 +210,13 @@ fn settle(edit readers: List<Reader>, edit log: Log, edit pool: Pool) {
     readers.sort_by_int(reader => reader.backlog)
     bills = bills_if_overdrawn(readers) else break
     readers = collect(readers, bills, log)
+  }
+
+  prove every reader in readers {
+    newest(newest(log.messages, longest_backlog(readers)), reader.backlog)
+      == newest(log.messages, reader.backlog)
+  } by {
+    message_lists.newest_of_newest(log.messages, longest_backlog(readers), reader.backlog)
   }
 
   log.keep_only(edit pool, longest_backlog(readers))
@@ -244,10 +267,10 @@ spec fn are_fair(bills: [Bill], readers: [Reader]) -> Bool {
 // Presents each reader with its bill, and returns those who are left.
 fn collect(readers: [Reader], bills: [Bill], log: Log) -> List<Reader> {
   proved require are_fair(bills, readers)
-  proved require every reader in readers { reader.backlog <= log.size() }
+  proved require have_whole_messages(readers, log)
   proved require has_distinct_ids(readers)
   claim has_distinct_ids(result) and every reader in result { has_id(readers, reader.id) }
-  claim every reader in result { reader.backlog <= log.size() }
+  claim have_whole_messages(result, log)
   claim every reader in readers { is_treated_fairly(reader, result) }
   claim total_allowance(result) <= total_allowance(readers)
   claim if is_overdrawn(readers, bills) { total_backlog(result) < total_backlog(readers) }
@@ -282,6 +305,8 @@ fn collect(readers: [Reader], bills: [Bill], log: Log) -> List<Reader> {
 // much.
 fn Reader.trimmed_to_pay(take self, bill: Bill, log: Log) -> Reader {
   require @backlog <= log.size()
+  proved require is_whole(log.messages, @backlog)
+  claim is_whole(log.messages, result.backlog)
   claim result.id == old @id and result.allowance == old @allowance and result.policy == old @policy
   claim result.backlog <= old @backlog
   claim if old @backlog > old @allowance and bill.is_over(old @allowance) {
@@ -290,6 +315,8 @@ fn Reader.trimmed_to_pay(take self, bill: Bill, log: Log) -> Reader {
 
   billed = @backlog
   while @backlog > @allowance and bill.is_over(@allowance, dropped: billed - @backlog) {
+    invariant is_whole(log.messages, @backlog)
+
     @backlog -= log.oldest_pages(@backlog)
     @lost += 1
   }
