@@ -68,7 +68,7 @@ pub proof fn page_divides_exactly(holder_count: Int) {
   prove cost * holder_count == grains_per_page()
 }
 
-proof fn fewer_holders_pay_more(fewer: Int, more: Int) {
+pub proof fn fewer_holders_pay_more(fewer: Int, more: Int) {
   require fewer <= more
   claim page_cost(more) <= page_cost(fewer)
 }

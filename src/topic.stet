@@ -1,8 +1,13 @@
 // One topic: its stored messages, its readers, and what happens to a reader who can't pay.
 import ./billing { Backlog, Bill, Parts, parts_per_page }
-import ./message_lists { is_whole, newest }
+import ./fairness {
+  Inbox, after_leave, after_publish, after_read, is_settled, loses_only_what_it_must,
+}
+import ./message_lists { is_whole, newest, total_pages }
 import ./pages { Log, Message, Pool, pages_for }
 import ./shares { can_pay, is_ascending }
+
+part proofs/topic
 
 pub const max_pool_pages = 1 << 24  // 64 GiB
 
@@ -73,6 +78,31 @@ pub spec fn is_treated_fairly(before: Reader, readers: [Reader]) -> Bool {
   }
 }
 
+pub spec fn Reader.inbox(self, messages: [List<u8>]) -> Inbox {
+  Inbox {
+    id: @id,
+    origin: @origin,
+    allowance: @allowance,
+    policy: @policy,
+    messages: newest(messages, @backlog),
+    lost: @lost,
+  }
+}
+
+spec fn inboxes_of(readers: [Reader], messages: [List<u8>]) -> [Inbox] {
+  readers.map(reader => reader.inbox(messages))
+}
+
+pub spec fn Topic.inboxes(self) -> [Inbox] { inboxes_of(@readers, @log.messages) }
+
+// Whether the reader was handed its oldest message, and told how many it had lost.
+pub spec fn is_delivered(delivery: Delivery?, inboxes: [Inbox], id: ReaderId) -> Bool {
+  some(given) = delivery else return every inbox in inboxes { inbox.id != id }
+  any inbox in inboxes {
+    inbox.id == id and given.message == inbox.messages.first() and given.lost == inbox.lost
+  }
+}
+
 pub fn Topic.new() -> Topic {
   claim result.readers.is_empty() and result.used_pages() == 0
 
@@ -88,15 +118,6 @@ pub fn Topic.used_pages(self) -> Size {
   }
 
   @log.size()
-}
-
-proof fn allowances_cover_shares(readers: [Reader], count: Int) {
-  require everyone_can_pay(readers), 0 <= count <= readers.size
-  claim shares.total_share(backlogs(readers), backlogs(readers)[..count])
-    <= total_allowance(readers[..count]) * shares.grains_per_page()
-  decreases count
-
-  if count > 0 { allowances_cover_shares(readers, count - 1) }
 }
 
 pub fn Topic.granted_pages(self) -> Int {
@@ -121,22 +142,27 @@ pub fn Topic.join(edit self, edit pool: Pool, newcomer: Reader) {
   proved require not has_id(@readers, newcomer.id)
   claim every reader in @readers { reader.id == newcomer.id or has_id(old @readers, reader.id) }
   claim @readers.has(newcomer)
+  claim is_settled((old self).inboxes() + [newcomer.inbox([])], @inboxes())
   claim every reader in old @readers { is_treated_fairly(reader, @readers) }
   claim total_allowance(@readers) <= total_allowance(old @readers) + newcomer.allowance
   claim pool.size() + @used_pages() == (old pool).size() + (old self).used_pages()
 
+  spec wanted = @inboxes() + [newcomer.inbox([])]
   @readers.push(newcomer)
+  prove inboxes_of(@readers, @log.messages) == wanted
   settle(edit @readers, edit @log, edit pool)
 }
 
 // It's safe to call this for a reader that has already gone.
 pub fn Topic.leave(edit self, edit pool: Pool, id: ReaderId) {
   claim not has_id(@readers, id)
+  claim is_settled(after_leave((old self).inboxes(), id), @inboxes())
   claim every reader in old @readers { reader.id == id or is_treated_fairly(reader, @readers) }
   claim every reader in @readers { has_id(old @readers, reader.id) }
   claim total_allowance(@readers) <= total_allowance(old @readers)
   claim pool.size() + @used_pages() == (old pool).size() + (old self).used_pages()
 
+  proof inboxes_after_leave(@readers, @log.messages, id)
   @readers.retain(reader => reader.id != id)
   @readers.shrink_to_fit()  // A topic mustn't keep the room for a crowd that has gone.
   settle(edit @readers, edit @log, edit pool)
@@ -144,6 +170,7 @@ pub fn Topic.leave(edit self, edit pool: Pool, id: ReaderId) {
 
 pub fn Topic.publish(edit self, edit pool: Pool, message: Message) {
   require pages_for(message) <= pool.size(), @used_pages() <= max_pool_pages
+  claim is_settled(after_publish((old self).inboxes(), message), @inboxes())
   claim every reader in old @readers {
     is_treated_fairly(Reader { ..reader, backlog: reader.backlog + pages_for(message) }, @readers)
   }
@@ -161,25 +188,40 @@ pub fn Topic.publish(edit self, edit pool: Pool, message: Message) {
 
   @log.append(edit pool, message)
   for edit reader in @readers { reader.backlog += pages_for(message) }
+  prove inboxes_of(@readers, @log.messages) == after_publish((old self).inboxes(), message)
   settle(edit @readers, edit @log, edit pool)
 }
 
 // Hands a reader its oldest message, which it then stops paying for. Returns none if the reader has
 // been disconnected.
 pub fn Topic.next(edit self, edit pool: Pool, id: ReaderId) -> Delivery? {
-  claim (result is not none) == has_id(old @readers, id)
+  claim is_delivered(result, (old self).inboxes(), id)
+  claim is_settled(after_read((old self).inboxes(), id), @inboxes())
   claim every reader in old @readers { reader.id == id or is_treated_fairly(reader, @readers) }
   claim every reader in @readers { has_id(old @readers, reader.id) }
   claim total_allowance(@readers) <= total_allowance(old @readers)
   claim pool.size() + @used_pages() == (old pool).size() + (old self).used_pages()
 
-  at = try @readers.find_where(reader => reader.id == id)
+  spec wanted = after_read(@inboxes(), id)
+  at = @readers.find_where(reader => reader.id == id) else {
+    prove @inboxes() == wanted
+    proof is_already_settled(@readers, @log)
+    return none
+  }
+
+  prove @inboxes()[at] == @readers[at].inbox(@log.messages)
   edit reader = @readers[at]
   lost = replace(edit reader.lost, 0)
-  if reader.backlog == 0 { return Delivery { message: none, lost } }
+  if reader.backlog == 0 {
+    prove backlogs(@readers) == backlogs(old @readers)
+    prove inboxes_of(@readers, @log.messages) == wanted
+    proof is_already_settled(@readers, @log)
+    return Delivery { message: none, lost }
+  }
 
   message = @log.oldest(reader.backlog)
   reader.backlog -= @log.oldest_pages(reader.backlog)
+  prove inboxes_of(@readers, @log.messages) == wanted
   settle(edit @readers, edit @log, edit pool)
   Delivery { message, lost }
 }
@@ -198,20 +240,36 @@ fn settle(edit readers: List<Reader>, edit log: Log, edit pool: Pool) {
   claim pool.size() + log.size() == (old pool).size() + (old log).size()
   claim every reader in old readers { is_treated_fairly(reader, readers) }
   claim total_allowance(readers) <= total_allowance(old readers)
+  claim is_settled(inboxes_of(old readers, (old log).messages), inboxes_of(readers, log.messages))
   claim terminates
 
+  spec wanted = inboxes_of(readers, log.messages)
+  proof fairness.reordering_loses_nothing(wanted, wanted)
   loop {
     decreases total_backlog(readers)
     invariant has_distinct_ids(readers)
       and every reader in readers { has_id(old readers, reader.id) }
     invariant every reader in old readers { is_treated_fairly(reader, readers) }
     invariant total_allowance(readers) <= total_allowance(old readers)
+    invariant have_whole_messages(readers, log)
+    invariant loses_only_what_it_must(wanted, inboxes_of(readers, log.messages))
 
+    spec unsorted = readers
     readers.sort_by_int(reader => reader.backlog)
+    proof sorting_loses_nothing(wanted, unsorted, readers, log.messages)
+
     bills = bills_if_overdrawn(readers) else break
-    readers = collect(readers, bills, log)
+    left = collect(readers, bills, log)
+    proof fairness.rounds_combine(
+      wanted,
+      inboxes_of(readers, log.messages),
+      inboxes_of(left, log.messages),
+    )
+    readers = left
   }
 
+  proof is_already_settled(readers, log)
+  spec settled = inboxes_of(readers, log.messages)
   prove every reader in readers {
     newest(newest(log.messages, longest_backlog(readers)), reader.backlog)
       == newest(log.messages, reader.backlog)
@@ -220,6 +278,7 @@ fn settle(edit readers: List<Reader>, edit log: Log, edit pool: Pool) {
   }
 
   log.keep_only(edit pool, longest_backlog(readers))
+  prove inboxes_of(readers, log.messages) == settled
 }
 
 // Returns none if everyone can pay. An estimate is enough for as long as it finds someone who
@@ -242,17 +301,6 @@ fn bills_if_overdrawn(readers: [Reader]) -> List<Bill>? {
   none
 }
 
-proof fn exact_bills_are_paid(readers: [Reader], bills: [Bill]) {
-  require bills.size == readers.size, not is_overdrawn(readers, bills)
-  require every i, bill in bills { bill.is_exact(backlogs(readers), backlogs(readers)[i]) }
-  claim everyone_can_pay(readers)
-
-  prove every i, reader in readers { bills[i].parts <= reader.allowance * parts_per_page }
-  prove every i, reader in readers {
-    bills[i].parts * shares.grains_per_part() <= reader.allowance * shares.grains_per_page()
-  }
-}
-
 fn is_overdrawn(readers: [Reader], bills: [Bill]) -> Bool {
   require bills.size == readers.size
 
@@ -271,13 +319,21 @@ fn collect(readers: [Reader], bills: [Bill], log: Log) -> List<Reader> {
   proved require has_distinct_ids(readers)
   claim has_distinct_ids(result) and every reader in result { has_id(readers, reader.id) }
   claim have_whole_messages(result, log)
+  claim loses_only_what_it_must(inboxes_of(readers, log.messages), inboxes_of(result, log.messages))
   claim every reader in readers { is_treated_fairly(reader, result) }
   claim total_allowance(result) <= total_allowance(readers)
   claim if is_overdrawn(readers, bills) { total_backlog(result) < total_backlog(readers) }
 
+  spec before = inboxes_of(readers, log.messages)
   var left = List<Reader>()
   for i, reader in readers {
     invariant has_distinct_ids(left) and every kept in left { has_id(readers[..i], kept.id) }
+    invariant have_whole_messages(left, log)
+    invariant fairness.is_within(inboxes_of(left, log.messages), before)
+    invariant every j in 0..i {
+      before[j].is_billed_fairly(backlogs(readers), inboxes_of(left, log.messages))
+    }
+
     invariant total_allowance(left) <= total_allowance(readers[..i])
     invariant total_backlog(left) <= total_backlog(readers[..i])
     invariant every j in 0..i {
@@ -290,11 +346,27 @@ fn collect(readers: [Reader], bills: [Bill], log: Log) -> List<Reader> {
       bills[i].shows_debt(backlogs(readers), reader.backlog, reader.backlog, reader.allowance)
     }
 
-    if not bills[i].is_over(reader.allowance) {
-      left.push(reader)
-    } else if reader.policy is :drop {
-      left.push(reader.trimmed_to_pay(bills[i], log))
+    if bills[i].is_over(reader.allowance) and reader.policy is :disconnect { continue }
+    kept = reader.trimmed_to_pay(bills[i], log, proof_only(backlogs(readers)))
+    proof {
+      prove before[i] == reader.inbox(log.messages)
+      prove inboxes_of(left + [kept], log.messages)
+        == inboxes_of(left, log.messages) + [kept.inbox(log.messages)]
+      fairness.round_continues(
+        before,
+        i,
+        backlogs(readers),
+        inboxes_of(left, log.messages),
+        kept.inbox(log.messages),
+      )
     }
+
+    left.push(kept)
+  }
+
+  proof {
+    backlogs_match(readers, log)
+    fairness.fair_round(before, inboxes_of(left, log.messages))
   }
 
   left
@@ -303,10 +375,18 @@ fn collect(readers: [Reader], bills: [Bill], log: Log) -> List<Reader> {
 // A reader's newer pages have at least as many sharers as its oldest, so dropping them saves it no
 // more than this bill suggests. It may have to drop more in the next round, but never drops too
 // much.
-fn Reader.trimmed_to_pay(take self, bill: Bill, log: Log) -> Reader {
+fn Reader.trimmed_to_pay(
+  take self,
+  bill: Bill,
+  log: Log,
+  others: ProofOnly<List<Backlog>>,
+) -> Reader {
   require @backlog <= log.size()
   proved require is_whole(log.messages, @backlog)
+  proved require bill.is_fair(others, @backlog), @policy is :drop or not bill.is_over(@allowance)
   claim is_whole(log.messages, result.backlog)
+  claim result.inbox(log.messages).had_to_drop((old self).inbox(log.messages), others)
+  claim if old @backlog <= old @allowance { result == old self }
   claim result.id == old @id and result.allowance == old @allowance and result.policy == old @policy
   claim result.backlog <= old @backlog
   claim if old @backlog > old @allowance and bill.is_over(old @allowance) {
@@ -316,9 +396,13 @@ fn Reader.trimmed_to_pay(take self, bill: Bill, log: Log) -> Reader {
   billed = @backlog
   while @backlog > @allowance and bill.is_over(@allowance, dropped: billed - @backlog) {
     invariant is_whole(log.messages, @backlog)
+    invariant @inbox(log.messages).had_to_drop((old self).inbox(log.messages), others)
 
+    proof bill.shows_debt(others, billed, @backlog, @allowance)
+    spec before = @inbox(log.messages)
     @backlog -= log.oldest_pages(@backlog)
     @lost += 1
+    proof before.drops_one_more((old self).inbox(log.messages), @inbox(log.messages), others)
   }
 
   self
