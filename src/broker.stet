@@ -1,9 +1,11 @@
 // The whole of the broker's state: the pool, and the topics that share it.
 import ./billing { Parts, parts_per_page }
+import ./fairness { Inbox, after_leave, after_publish, after_read, is_settled }
+import ./message_lists { total_pages }
 import ./pages { Message, Pool, max_message_pages, pages_for }
 import ./topic {
-  Allowance, Delivery, Origin, Policy, Reader, ReaderId, Topic, has_id, is_treated_fairly,
-  max_pool_pages, total_allowance,
+  Allowance, Delivery, Origin, Policy, Reader, ReaderId, Topic, has_id, is_delivered,
+  is_treated_fairly, max_pool_pages, total_allowance,
 }
 
 // A message is stored before its readers are billed for it, so there's room for one beyond the
@@ -20,6 +22,10 @@ pub table Refusal     | code: Str {
 }
 
 pub data Account { topic: Text, reader: Reader, charge: Parts }
+
+spec fn Account.is_among(self, readers: [Reader]) -> Bool {
+  readers.has(@reader) and topic.is_equal_share(@charge, @reader, readers)
+}
 
 // The pool and everyone's charges, at one moment.
 pub data Report { pool_pages: Pages, granted_pages: Int, used_pages: Int, accounts: List<Account> }
@@ -45,6 +51,18 @@ pub type Broker {
 
 spec fn Broker.readers_of(self, name: Str) -> [Reader] {
   if @topics.get(name) is some(entry) { entry.readers } else { [] }
+}
+
+spec fn Broker.inboxes_on(self, name: Str) -> [Inbox] {
+  if @topics.get(name) is some(entry) { entry.inboxes() } else { [] }
+}
+
+// Whether a topic's readers have as much of `wanted` as they can pay for, and all other readers
+// have just what they had before.
+spec fn Broker.has_settled(self, name: Str, wanted: [Inbox], before: Broker) -> Bool {
+  is_settled(wanted, @inboxes_on(name)) and every other: Text {
+    other == name or @inboxes_on(other) == before.inboxes_on(other)
+  }
 }
 
 spec fn Broker.granted(self) -> Int {
@@ -147,6 +165,11 @@ pub fn Broker.subscribe(
     @readers_of(name).has(Reader { id: result, origin, allowance, policy })
   }
 
+  claim if succeeds {
+    newcomer = Inbox { id: result, origin, allowance, policy }
+    @has_settled(name, (old self).inboxes_on(name) + [newcomer], old self)
+  }
+
   claim @has_limits_of(old self)
   claim if succeeds { is_fair_to_others(old self, self, result) } else { identical(self, old self) }
   claim if succeeds { result == @last_id and @last_id == old @last_id + 1 }
@@ -168,10 +191,12 @@ pub fn Broker.subscribe(
 // It's safe to call this for a reader that has already gone.
 pub fn Broker.leave(edit self, name: Str, id: ReaderId) {
   claim not has_id(@readers_of(name), id)
+  claim @has_settled(name, after_leave((old self).inboxes_on(name), id), old self)
   claim is_fair_to_others(old self, self, id)
   claim @has_limits_of(old self) and @last_id == old @last_id
   claim terminates
 
+  proof fairness.reordering_loses_nothing([], [])
   edit entry = @topics.get(name) else return
   entry.leave(edit @pool, id)
   if entry.readers.is_empty() { _ = @topics.swap_remove(name) }
@@ -179,6 +204,8 @@ pub fn Broker.leave(edit self, name: Str, id: ReaderId) {
 
 // Returns how many readers the topic had. With none, the message isn't kept.
 pub fn Broker.publish(edit self, name: Str, message: Message) -> Size {
+  claim result == (old self).readers_of(name).size
+  claim @has_settled(name, after_publish((old self).inboxes_on(name), message), old self)
   claim every reader in (old self).readers_of(name) {
     is_treated_fairly(
       Reader { ..reader, backlog: reader.backlog + pages_for(message) },
@@ -193,6 +220,7 @@ pub fn Broker.publish(edit self, name: Str, message: Message) -> Size {
   claim @has_limits_of(old self) and @last_id == old @last_id
   claim terminates
 
+  proof fairness.reordering_loses_nothing([], [])
   edit entry = @topics.get(name) else return 0
   reader_count = entry.readers.size
   entry.publish(edit @pool, message)
@@ -202,10 +230,25 @@ pub fn Broker.publish(edit self, name: Str, message: Message) -> Size {
 
 // Returns none if the reader has been disconnected.
 pub fn Broker.next(edit self, name: Str, id: ReaderId) -> Delivery? {
+  spec before = (old self).inboxes_on(name)
+  claim is_delivered(result, before, id)
+  claim @has_settled(name, after_read(before, id), old self)
+
+  // A read costs its reader just the one message, if it could pay for the rest alone.
+  claim every inbox in before {
+    rest = inbox.messages[min(1, inbox.messages.size)..]
+    if inbox.id == id and total_pages(rest) <= inbox.allowance {
+      @inboxes_on(name).has(Inbox { ..inbox, messages: rest, lost: 0 })
+    }
+  } by {
+    fairness.read_costs_one_message(before, @inboxes_on(name), inbox)
+  }
+
   claim is_fair_to_others(old self, self, id)
   claim @has_limits_of(old self) and @last_id == old @last_id
   claim terminates
 
+  proof fairness.reordering_loses_nothing([], [])
   edit entry = @topics.get(name) else return none
   delivery = entry.next(edit @pool, id)
   if entry.readers.is_empty() { _ = @topics.swap_remove(name) }
@@ -221,6 +264,9 @@ pub fn Broker.report(self) -> Report {
     account.charge <= account.reader.allowance * parts_per_page
   }
 
+  // There's an account for each reader, and each is charged an equal share of its pages.
+  claim every account in result.accounts { account.is_among(@readers_of(account.topic)) }
+  claim result.accounts.size == @topics.entry_list().sum(entry => entry.value.readers.size)
   claim terminates
 
   var accounts = List<Account>()
@@ -228,6 +274,8 @@ pub fn Broker.report(self) -> Report {
   for at in 0..@topics.size {
     invariant accounts.sum(account => account.charge)
       == entries[..at].sum(entry => entry.value.used_pages()) * parts_per_page
+    invariant every account in accounts { account.is_among(@readers_of(account.topic)) }
+    invariant accounts.size == entries[..at].sum(entry => entry.value.readers.size)
 
     accounts.append(accounts_of(@topics.key_at(at), @topics.value_at(at)))
   }
@@ -242,6 +290,8 @@ pub fn Broker.report(self) -> Report {
 }
 
 fn accounts_of(name: Str, entry: Topic) -> List<Account> {
+  claim result.size == entry.readers.size
+  claim every account in result { account.topic == name and account.is_among(entry.readers) }
   claim result.sum(account => account.charge) == entry.used_pages() * parts_per_page
   claim every account in result { account.charge <= account.reader.allowance * parts_per_page }
 

@@ -205,3 +205,14 @@ test "another machine can always have the largest allowance" {
   expect broker.subscribe("news", :remote(1), 9, :drop) == 1
   expect broker.subscribe("news", :remote(1), 1, :drop) fails :address_over_quota
 }
+
+test "a reader gets its message, even if the read ends with all of the topic's readers gone" {
+  var broker = Broker(4, 2)
+  first = broker.subscribe("news", :this_machine, 2, :disconnect)
+  _ = broker.subscribe("news", :this_machine, 2, :disconnect)
+  for number in 1..=4 { _ = broker.publish("news", [u8(number)]) }
+
+  // The other can't pay for the first message alone, and then this one can't pay for the rest.
+  expect broker.next("news", first) == Delivery { message: [1], lost: 0 }
+  expect broker.topics.is_empty() and broker.report().used_pages == 0
+}

@@ -93,7 +93,11 @@ spec fn inboxes_of(readers: [Reader], messages: [List<u8>]) -> [Inbox] {
   readers.map(reader => reader.inbox(messages))
 }
 
-pub spec fn Topic.inboxes(self) -> [Inbox] { inboxes_of(@readers, @log.messages) }
+pub spec fn Topic.inboxes(self) -> [Inbox] {
+  claim result.all_distinct(inbox => inbox.id)
+
+  inboxes_of(@readers, @log.messages)
+}
 
 // Whether the reader was handed its oldest message, and told how many it had lost.
 pub spec fn is_delivered(delivery: Delivery?, inboxes: [Inbox], id: ReaderId) -> Bool {
@@ -127,9 +131,14 @@ pub fn Topic.granted_pages(self) -> Int {
   @readers.sum(reader => reader.allowance)
 }
 
+pub spec fn is_equal_share(charge: Int, reader: Reader, readers: [Reader]) -> Bool {
+  billing.is_within_a_part(charge, shares.share(readers.map(each => each.backlog), reader.backlog))
+}
+
 // Returns each reader's charge, in the order of `readers`.
 pub fn Topic.charges(self) -> List<Parts> {
   claim result.size == @readers.size
+  claim every i, charge in result { is_equal_share(charge, @readers[i], @readers) }
   claim result.sum() == @used_pages() * parts_per_page
   claim every i, charge in result { charge <= @readers[i].allowance * parts_per_page }
 

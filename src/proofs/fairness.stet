@@ -161,3 +161,16 @@ proof fn keeps_affordable(wanted: [Inbox], actual: [Inbox], other: List<Inbox>) 
   require is_within(other, wanted), is_affordable(other)
   claim is_within(other, actual) and is_within(actual, wanted)
 }
+
+pub proof fn read_costs_one_message(before: [Inbox], after: [Inbox], inbox: Inbox) {
+  spec rest = inbox.messages[min(1, inbox.messages.size)..]
+  spec wanted = after_read(before, inbox.id)
+
+  require before.all_distinct(each => each.id), before.has(inbox)
+
+  claim if is_settled(wanted, after) and total_pages(rest) <= inbox.allowance {
+    after.has(Inbox { ..inbox, messages: rest, lost: 0 })
+  } by {
+    keeps_what_it_could_pay_alone(wanted, after, Inbox { ..inbox, messages: rest, lost: 0 })
+  }
+}
