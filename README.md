@@ -63,9 +63,12 @@ Whether a reader can pay is always decided by its exact share.
 
 ## Memory outside the pool
 There are 16 spare pages, which hold a new message while its readers are billed. Each connection
-also has buffers for one command and one reply, for which the broker allows 512 KiB at the default
-`--max-clients`. It won't start without the memory for all of that. With the default pool full and
-1000 readers, it was measured at 86 MB, and at 155 MB once 300 of them had blocked on large replies.
+also has buffers for one command and one reply, for which the broker allows 256 KiB, and 256 bytes
+for each of `--max-clients`, since `stats` has a line for every reader. That's 512 KiB by default, or
+512 MiB for all of the connections, and it won't start without the memory for that.
+
+With the defaults it starts within 16 MiB of the pool's size, at 72 MiB. The most that has
+been measured is 277 MiB, with 1000 readers blocked on `stats` replies that they didn't read.
 
 ## What's proved, and what's tested
 These are proved of the broker's state, for any run of subscribes, publishes, reads and departures:

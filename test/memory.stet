@@ -1,0 +1,109 @@
+// Checks the built broker's memory against the bound in README.md, while the pool is full and every
+// reader is blocked on a reply that it doesn't read.
+import exec
+import io
+import tasks
+import ./harness { Client, connect, expect_line, number_in }
+
+const kib = 1024
+const mib = 1024 * kib
+const largest = 65_536
+
+// These come from README.md, and not from the code that they judge.
+const at_start = (64 + 16) * mib
+fn per_connection(max_clients: Int) -> Int { 256 * kib + 256 * max_clients }
+
+fn process_file(server: exec.Child, name: Str) -> Text {
+  io.read("/proc/{Exec.pid(server)}/{name}").utf8_lossy()
+}
+
+// The most memory that the server has ever had resident.
+fn peak_memory(server: exec.Child) -> Int {
+  status = process_file(server, "status")
+  line = status.lines().first_where(each => each.starts_with("VmHWM:")) else panic("no VmHWM")
+  number_in(line.words().list()[1]) * kib
+}
+
+fn processor_ticks(server: exec.Child) -> Int {
+  stat = process_file(server, "stat")
+  fields = (stat.cut_last(')').1 else panic("no command name")).words().list()
+  number_in(fields[11]) + number_in(fields[12])
+}
+
+// The server stops working once every socket is full.
+fn wait_until_idle(server: exec.Child) {
+  for _ in 0..100 {
+    before = processor_ticks(server)
+    _ = tasks.sleep(500ms)
+    if processor_ticks(server) == before { return }
+  }
+
+  panic("the server is still busy")
+}
+
+fn expect_at_most(what: Str, actual: Int, limit: Int) {
+  Console.print("{what}: {actual / kib} KiB, of at most {limit / kib}")
+  if actual > limit { panic("{what}: {actual} bytes is over the limit of {limit}") }
+}
+
+// Has each reader send `requests` and read nothing.
+fn check_blocked_readers(max_clients: Int, reader_count: Int, requests: Str) {
+  server = harness.start(["--max-clients", "{max_clients}"])
+  started_with = peak_memory(server)
+  expect_at_most("at the start", started_with, at_start)
+
+  name = "n".repeat(128)
+  var author = connect(), readers = List<Client>()
+  for id in 1..=reader_count {
+    var reader = connect()
+    expect_line(reader.ask("subscribe {name} {16_000 / reader_count} drop\n"), "ok reader={id}")
+    readers.push(reader)
+  }
+
+  publish = "publish {name} {largest}\n{"x".repeat(largest)}\n"
+  for _ in 0..1000 {
+    expect_line(author.ask(publish), "ok readers={reader_count}")
+  }
+
+  for edit reader in readers {
+    reader.connection.send(requests)
+    reader.connection.flush()
+  }
+
+  wait_until_idle(server)
+
+  // Nobody was cut off to save memory, and others are still served.
+  expect_line(author.ask(publish), "ok readers={reader_count}")
+  expect_at_most(
+    "for {reader_count} blocked readers",
+    peak_memory(server) - started_with,
+    (reader_count + 1) * per_connection(max_clients),
+  )
+
+  readers.clear()
+  harness.stop(server)
+}
+
+// The pool would fit in this limit, but not the buffers of 1024 connections as well.
+fn check_refuses_too_little_memory() {
+  limited = exec.Start { error: :pipe, env: [exec.Variable { name: "STET_MEMORY", value: "512M" }] }
+  ended = exec.run(harness.command([]), limited, timeout: 10s)
+  if ended.code() != 2 or not ended.error.contains("isn't enough memory") {
+    panic("the server didn't refuse to start")
+  }
+}
+
+fn main() {
+  check_refuses_too_little_memory()
+  if not io.exists("/proc/self/status") {
+    io.save(
+      "{Env.get("SKIP_FILE") else panic("SKIP_FILE isn't set")}",
+      "measuring memory needs /proc",
+    )
+    return
+  }
+
+  // With many clients the largest reply is a `stats`, and with few it's a message.
+  check_blocked_readers(1024, 1000, "stats\n".repeat(200))
+  check_blocked_readers(101, 100, "stats\nnext\n".repeat(1000))
+}
