@@ -111,6 +111,12 @@ pub fn Broker.new(pool_pages: Pages, max_allowance: Pages) -> Broker {
 pub fn Broker.reader_count(self, name: Str) -> Size { @topics.get(name)?.readers.size else 0 }
 
 pub fn Broker.reader(self, name: Str, id: ReaderId) -> read Reader? {
+  claim if result is some(found) {
+    found.id == id and @readers_of(name).has(found)
+  } else {
+    not has_id(@readers_of(name), id)
+  }
+
   (try @topics.get(name)).readers.first_where(reader => reader.id == id)
 }
 

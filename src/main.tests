@@ -236,6 +236,26 @@ test "a reader is disconnected as soon as someone's publish, read or exit leaves
   })
 }
 
+test "many readers who owe exactly their allowance stay, and go when they owe more" {
+  with_server(() => {
+    for id in 1..=17 { subscribe("reader-{id}", "news 1 disconnect") }
+    publish("news", List.filled(16, "a"))
+    for id in 18..=34 { subscribe("reader-{id}", "news 1 disconnect") }
+    publish("news", ["b", "c"])
+
+    // Each of the first 17 owes 16/17 + 2/34, and the others' 2/34 are rounded to make one page.
+    stats = send("author", "stats\n")
+    expect stats.starts_with("pool pages=40 page-size=4096 granted=34 used=18 readers=34\n")
+    expect stats.count(" backlog=18 charge=1\n") == 17
+    expect stats.count(" backlog=2 charge=8479/144144\n") == 12
+    expect stats.count(" backlog=2 charge=3533/60060\n") == 5
+
+    publish("news", ["d"])
+    for id in 1..=17 { expect last_words("reader-{id}", "") == "bye cannot-pay\n" }
+    expect send("reader-18", "next\n") == "message 1 lost=0\nb\n"
+  })
+}
+
 test "a waiting reader gets the next message at once, after its earlier replies" {
   with_server(() => {
     expect send("ann", "subscribe news 1 drop\nnext 60000\n") == "ok reader=1\n"

@@ -5,11 +5,13 @@ import ./pages { page_size }
 import ./topic { Allowance, Delivery, Policy }
 
 pub const max_line_size = 256
+const max_topic_size = 128
 
 type WaitMs = Int where 0 <= it <= 60_000
 
 // Names are shown to other clients, so they can't hold spaces or control characters.
-pub type TopicName = Text where 1 <= it.size <= 128 and it.bytes.all(byte => byte is '!'..='~')
+pub type TopicName = Text
+  where 1 <= it.size <= max_topic_size and it.bytes.all(byte => byte is '!'..='~')
 
 pub type Command =
   | subscribe(topic: TopicName, allowance: Allowance, policy: Policy)
@@ -34,14 +36,25 @@ pub fn parse_command(line: [u8]) -> Command? {
 }
 
 pub fn delivery_reply(delivery: Delivery) -> List<u8> {
+  claim result.size <= max_line_size + (delivery.message?.size else 0)
+
   message = delivery.message else return copy "none lost={delivery.lost}\n".bytes
   concat(["message {message.size} lost={delivery.lost}\n", message, "\n"])
 }
 
 pub fn stats_reply(report: Report) -> Text {
+  // A connection's buffers are sized by this.
+  claim if every account in report.accounts { account.topic.size <= max_topic_size } {
+    result.size <= (1 + report.accounts.size) * max_line_size
+  }
+
   var text = "pool pages={report.pool_pages} page-size={page_size} granted={report.granted_pages}"
   text.add(" used={report.used_pages} readers={report.accounts.size}\n")
-  for account in report.accounts {
+  for i, account in report.accounts {
+    invariant if every each in report.accounts { each.topic.size <= max_topic_size } {
+      text.size <= (1 + i) * max_line_size
+    }
+
     reader = account.reader
     text.add("reader {reader.id} topic={account.topic} policy={reader.policy.name}")
     text.add(" allowance={reader.allowance} backlog={reader.backlog}")
@@ -53,10 +66,15 @@ pub fn stats_reply(report: Report) -> Text {
 
 // A charge is shown as a fraction, since rounded ones wouldn't add up.
 fn in_pages(charge: Parts) -> Text {
+  claim result.size <= 23  // 16 digits, a slash and 6 more
+
+  (top, bottom) = lowest_terms(charge)
+  if bottom == 1 { "{top}" } else { "{top}/{bottom}" }
+}
+
+fn lowest_terms(charge: Parts) -> (Parts, Int) {
+  claim result.0 * parts_per_page == charge * result.1 and 1 <= result.1 <= parts_per_page
+
   common = charge.gcd(parts_per_page)
-  if common == parts_per_page {
-    "{charge / common}"
-  } else {
-    "{charge / common}/{parts_per_page / common}"
-  }
+  (charge / common, parts_per_page / common)
 }
