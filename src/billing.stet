@@ -9,6 +9,8 @@ import ./shares {
   can_pay, grains_per_page, grains_per_part, holders, is_ascending, page_cost, share, total_share,
 }
 
+part proofs/billing
+
 // Charges are counted in parts of a page. Every number up to 16 divides this, so nothing is rounded
 // for up to 16 readers.
 pub const parts_per_page = 720_720
@@ -44,27 +46,6 @@ pub fn Bill.is_over(self, allowance: Backlog, dropped: Backlog = 0) -> Bool {
   i128(@parts - 1 - allowance * parts_per_page) * @sharers >= dropped * parts_per_page
 }
 
-pub proof fn Bill.shows_debt(
-  self,
-  backlogs: [Backlog],
-  backlog: Backlog,
-  kept: Backlog,
-  allowance: Backlog,
-) {
-  require @is_fair(backlogs, backlog), kept <= backlog, @is_over(allowance, backlog - kept)
-  claim not can_pay(backlogs, kept, allowance)
-
-  spec excess = @parts - 1 - allowance * parts_per_page
-  if kept < backlog {
-    shares.saving_is_limited(backlogs, backlog, kept, @sharers)
-    shares.page_divides_exactly(@sharers)
-    prove excess * @sharers * grains_per_part()
-      >= (backlog - kept) * parts_per_page * grains_per_part()
-    prove excess * grains_per_part() * @sharers >= (backlog - kept) * page_cost(@sharers) * @sharers
-    prove excess * grains_per_part() >= (backlog - kept) * page_cost(@sharers)
-  }
-}
-
 pub data Estimate { bills: List<Bill>, is_exact: Bool }
 
 // Bills the readers quickly. If a share is too close to a whole part to tell which side it's on,
@@ -82,7 +63,6 @@ pub fn estimate(backlogs: [Backlog]) -> Estimate {
   bills.reserve(backlogs.size)
   for i, backlog in backlogs {
     invariant bills.size == i and billed == if i == 0 { 0 } else { backlogs[i - 1] }
-    invariant 0 <= low <= high <= billed * parts_per_page * slivers_per_part
     invariant low * grains_per_part()
       <= share(backlogs, billed) * slivers_per_part
       <= high * grains_per_part()
@@ -127,17 +107,6 @@ fn slivers_each(pages: Backlog, sharers: Size) -> (i128, i128) {
   }
 
   (least, most)
-}
-
-proof fn scales_bounds(least: Int, most: Int, cost: Int, sharers: Int, grains: Int) {
-  require sharers >= 1,
-    least * sharers <= cost <= most * sharers,
-    grains * sharers == cost * grains_per_part()
-  claim least * grains_per_part() <= grains <= most * grains_per_part()
-
-  prove least * sharers * grains_per_part()
-    <= cost * grains_per_part()
-    <= most * sharers * grains_per_part()
 }
 
 fn rounded_up(slivers: i128, sharers: Size) -> Bill {
@@ -231,18 +200,4 @@ pub fn charges(backlogs: [Backlog]) -> List<Parts> {
 
 pub spec fn is_within_a_part(charge: Int, grains: Int) -> Bool {
   (charge - 1) * grains_per_part() < grains < (charge + 1) * grains_per_part()
-}
-
-proof fn bills_add_up(bills: [Bill], backlogs: [Backlog], count: Int) {
-  require 0 <= count <= bills.size == backlogs.size
-  require every i, bill in bills { bill.is_exact(backlogs, backlogs[i]) }
-
-  spec parts = bills[..count].sum(bill => bill.parts)
-  claim (parts - bills[..count].count(bill => bill.is_rounded)) * grains_per_part()
-    <= total_share(backlogs, backlogs[..count])
-    <= parts * grains_per_part()
-
-  decreases count
-
-  if count > 0 { bills_add_up(bills, backlogs, count - 1) }
 }

@@ -202,7 +202,7 @@ pub fn Broker.leave(edit self, name: Str, id: ReaderId) {
   claim @has_limits_of(old self) and @last_id == old @last_id
   claim terminates
 
-  proof fairness.reordering_loses_nothing([], [])
+  proof fairness.empty_topic_is_settled()
   edit entry = @topics.get(name) else return
   entry.leave(edit @pool, id)
   if entry.readers.is_empty() { _ = @topics.swap_remove(name) }
@@ -226,7 +226,7 @@ pub fn Broker.publish(edit self, name: Str, message: Message) -> Size {
   claim @has_limits_of(old self) and @last_id == old @last_id
   claim terminates
 
-  proof fairness.reordering_loses_nothing([], [])
+  proof fairness.empty_topic_is_settled()
   edit entry = @topics.get(name) else return 0
   reader_count = entry.readers.size
   entry.publish(edit @pool, message)
@@ -254,7 +254,7 @@ pub fn Broker.next(edit self, name: Str, id: ReaderId) -> Delivery? {
   claim @has_limits_of(old self) and @last_id == old @last_id
   claim terminates
 
-  proof fairness.reordering_loses_nothing([], [])
+  proof fairness.empty_topic_is_settled()
   edit entry = @topics.get(name) else return none
   delivery = entry.next(edit @pool, id)
   if entry.readers.is_empty() { _ = @topics.swap_remove(name) }
@@ -280,8 +280,6 @@ pub fn Broker.report(self) -> Report {
   for at in 0..@topics.size {
     invariant accounts.sum(account => account.charge)
       == entries[..at].sum(entry => entry.value.used_pages()) * parts_per_page
-    invariant every account in accounts { account.is_among(@readers_of(account.topic)) }
-    invariant accounts.size == entries[..at].sum(entry => entry.value.readers.size)
 
     accounts.append(accounts_of(@topics.key_at(at), @topics.value_at(at)))
   }

@@ -83,17 +83,12 @@ pub spec fn after_leave(inboxes: [Inbox], id: ReaderId) -> [Inbox] {
 pub proof fn nothing_is_lost_if_all_can_pay(wanted: List<Inbox>, actual: [Inbox]) {
   require is_settled(wanted, actual), is_affordable(wanted), wanted.size <= 1 << 48
   claim every inbox in wanted { actual.has(inbox) }
-
-  is_within_itself(wanted)
-  keeps_affordable(wanted, actual, wanted)
 }
 
 pub proof fn keeps_what_it_could_pay_alone(wanted: [Inbox], actual: [Inbox], inbox: Inbox) {
   require is_settled(wanted, actual), wanted.all_distinct(each => each.id), wanted.has(inbox)
   require total_pages(inbox.messages) <= inbox.allowance
   claim actual.has(inbox)
-
-  prove inbox.is_left_of(inbox)
 
   keeps_affordable(wanted, actual, [inbox])
 }
@@ -103,6 +98,5 @@ pub proof fn stays_if_it_chose_to_drop(wanted: [Inbox], actual: [Inbox], inbox: 
   claim any kept in actual { kept.id == inbox.id }
 
   emptied = Inbox { ..inbox, messages: [], lost: inbox.lost + inbox.messages.size }
-  prove emptied.is_left_of(inbox)
   keeps_affordable(wanted, actual, [emptied])
 }

@@ -41,10 +41,7 @@ pub proof fn newest_after_append(messages: [List<u8>], message: List<u8>, backlo
     == newest(messages, backlog) + [message]
   decreases messages.size
 
-  if not messages.is_empty() {
-    newest_after_append(messages[1..], message, backlog)
-    prove (messages + [message])[1..] == messages[1..] + [message]
-  }
+  if not messages.is_empty() { newest_after_append(messages[1..], message, backlog) }
 }
 
 pub proof fn newest_without_oldest(messages: [List<u8>], backlog: Int) {
@@ -54,7 +51,4 @@ pub proof fn newest_without_oldest(messages: [List<u8>], backlog: Int) {
 
   claim unread.size >= 1 and total_pages(unread[1..]) == backlog - pages_in(unread[0])
   claim newest(messages, backlog - pages_in(unread[0])) == unread[1..]
-
-  newest_of_newest(messages, backlog, backlog - pages_in(unread[0]))
-  prove newest(unread[1..], backlog - pages_in(unread[0])) == unread[1..]
 }

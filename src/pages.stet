@@ -67,9 +67,6 @@ proof fn stores_one_more(pages: [Page], messages: [List<u8>], added: [Page], mes
   if messages.first() is some(oldest) {
     count = pages_in(oldest)
     stores_one_more(pages[count..], messages[1..], added, message)
-    prove identical((pages + added)[..count], pages[..count])
-    prove identical((pages + added)[count..], pages[count..] + added)
-    prove (messages + [message])[1..] == messages[1..] + [message]
   }
 }
 
@@ -81,7 +78,6 @@ proof fn stores_backlog(pages: [Page], messages: [List<u8>], backlog: Int) {
   if total_pages(messages) > backlog {
     rest = pages[pages_in(messages[0])..]
     stores_backlog(rest, messages[1..], backlog)
-    prove identical(rest[rest.size - backlog..], pages[pages.size - backlog..])
   }
 }
 

@@ -85,12 +85,7 @@ pub proof fn share_of_next(backlogs: [Int], at: Int, backlog: Int) {
 
   decreases backlog
 
-  if backlog > shorter {
-    share_of_next(backlogs, at, backlog - 1)
-    prove holders(backlogs[..at], backlog) == 0
-    prove holders(backlogs[at..], backlog) == backlogs.size - at
-    prove backlogs == backlogs[..at] + backlogs[at..]
-  }
+  if backlog > shorter { share_of_next(backlogs, at, backlog - 1) }
 }
 
 // A reader's newer pages have at least as many holders as its oldest, which limits what it can save

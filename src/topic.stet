@@ -213,7 +213,6 @@ pub fn Topic.next(edit self, edit pool: Pool, id: ReaderId) -> Delivery? {
 
   spec wanted = after_read(@inboxes(), id)
   at = @readers.find_where(reader => reader.id == id) else {
-    prove @inboxes() == wanted
     proof is_already_settled(@readers, @log)
     return none
   }
@@ -224,7 +223,6 @@ pub fn Topic.next(edit self, edit pool: Pool, id: ReaderId) -> Delivery? {
   if reader.backlog == 0 {
     prove backlogs(@readers) == backlogs(old @readers)
     prove inboxes_of(@readers, @log.messages) == wanted
-    proof is_already_settled(@readers, @log)
     return Delivery { message: none, lost }
   }
 
@@ -253,7 +251,6 @@ fn settle(edit readers: List<Reader>, edit log: Log, edit pool: Pool) {
   claim terminates
 
   spec wanted = inboxes_of(readers, log.messages)
-  proof fairness.reordering_loses_nothing(wanted, wanted)
   loop {
     decreases total_backlog(readers)
     invariant has_distinct_ids(readers)
@@ -261,6 +258,8 @@ fn settle(edit readers: List<Reader>, edit log: Log, edit pool: Pool) {
     invariant every reader in old readers { is_treated_fairly(reader, readers) }
     invariant total_allowance(readers) <= total_allowance(old readers)
     invariant have_whole_messages(readers, log)
+
+    // No round takes anything that an affordable outcome would have left.
     invariant loses_only_what_it_must(wanted, inboxes_of(readers, log.messages))
 
     spec unsorted = readers
@@ -268,13 +267,7 @@ fn settle(edit readers: List<Reader>, edit log: Log, edit pool: Pool) {
     proof sorting_loses_nothing(wanted, unsorted, readers, log.messages)
 
     bills = bills_if_overdrawn(readers) else break
-    left = collect(readers, bills, log)
-    proof fairness.rounds_combine(
-      wanted,
-      inboxes_of(readers, log.messages),
-      inboxes_of(left, log.messages),
-    )
-    readers = left
+    readers = collect(readers, bills, log)
   }
 
   proof is_already_settled(readers, log)
@@ -337,8 +330,9 @@ fn collect(readers: [Reader], bills: [Bill], log: Log) -> List<Reader> {
   var left = List<Reader>()
   for i, reader in readers {
     invariant has_distinct_ids(left) and every kept in left { has_id(readers[..i], kept.id) }
-    invariant have_whole_messages(left, log)
     invariant fairness.is_within(inboxes_of(left, log.messages), before)
+
+    // Each reader so far has lost only what it couldn't pay for at this round's shares.
     invariant every j in 0..i {
       before[j].is_billed_fairly(backlogs(readers), inboxes_of(left, log.messages))
     }
@@ -361,13 +355,6 @@ fn collect(readers: [Reader], bills: [Bill], log: Log) -> List<Reader> {
       prove before[i] == reader.inbox(log.messages)
       prove inboxes_of(left + [kept], log.messages)
         == inboxes_of(left, log.messages) + [kept.inbox(log.messages)]
-      fairness.round_continues(
-        before,
-        i,
-        backlogs(readers),
-        inboxes_of(left, log.messages),
-        kept.inbox(log.messages),
-      )
     }
 
     left.push(kept)
@@ -388,13 +375,14 @@ fn Reader.trimmed_to_pay(
   take self,
   bill: Bill,
   log: Log,
-  others: ProofOnly<List<Backlog>>,
+  all_backlogs: ProofOnly<List<Backlog>>,
 ) -> Reader {
   require @backlog <= log.size()
   proved require is_whole(log.messages, @backlog)
-  proved require bill.is_fair(others, @backlog), @policy is :drop or not bill.is_over(@allowance)
+  proved require bill.is_fair(all_backlogs, @backlog),
+    @policy is :drop or not bill.is_over(@allowance)
   claim is_whole(log.messages, result.backlog)
-  claim result.inbox(log.messages).had_to_drop((old self).inbox(log.messages), others)
+  claim result.inbox(log.messages).had_to_drop((old self).inbox(log.messages), all_backlogs)
   claim if old @backlog <= old @allowance { result == old self }
   claim result.id == old @id and result.allowance == old @allowance and result.policy == old @policy
   claim result.backlog <= old @backlog
@@ -404,14 +392,9 @@ fn Reader.trimmed_to_pay(
 
   billed = @backlog
   while @backlog > @allowance and bill.is_over(@allowance, dropped: billed - @backlog) {
-    invariant is_whole(log.messages, @backlog)
-    invariant @inbox(log.messages).had_to_drop((old self).inbox(log.messages), others)
-
-    proof bill.shows_debt(others, billed, @backlog, @allowance)
-    spec before = @inbox(log.messages)
+    proof bill.shows_debt(all_backlogs, billed, @backlog, @allowance)
     @backlog -= log.oldest_pages(@backlog)
     @lost += 1
-    proof before.drops_one_more((old self).inbox(log.messages), @inbox(log.messages), others)
   }
 
   self

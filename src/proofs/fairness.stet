@@ -14,29 +14,6 @@ pub spec fn Inbox.is_billed_fairly(self, backlogs: [Int], after: [Inbox]) -> Boo
     or any kept in after { kept.had_to_drop(self, backlogs) }
 }
 
-pub proof fn Inbox.drops_one_more(self, before: Inbox, after: Inbox, backlogs: [Int]) {
-  require @had_to_drop(before, backlogs), @policy is :drop, @messages.size >= 1
-  require not can_pay(backlogs, total_pages(@messages), @allowance)
-  require after == Inbox { ..self, messages: @messages[1..], lost: @lost + 1 }
-  claim after.had_to_drop(before, backlogs)
-}
-
-// A round has dealt with the readers before `at`, and now leaves that one with `kept`.
-pub proof fn round_continues(
-  before: [Inbox],
-  at: Int,
-  backlogs: [Int],
-  after: [Inbox],
-  kept: Inbox,
-) {
-  require 0 <= at < before.size, kept.had_to_drop(before[at], backlogs), is_within(after, before)
-  require every i in 0..at { before[i].is_billed_fairly(backlogs, after) }
-  claim is_within(after + [kept], before)
-  claim every i in 0..=at { before[i].is_billed_fairly(backlogs, after + [kept]) }
-
-  prove (after + [kept])[after.size] == kept
-}
-
 pub proof fn fair_round(before: [Inbox], after: [Inbox]) {
   require is_within(after, before)
   require every inbox in before { inbox.is_billed_fairly(backlogs_of(before), after) }
@@ -68,12 +45,6 @@ proof fn round_spares_reader(before: Inbox, other: Inbox, backlogs: [Int], after
   require before.is_billed_fairly(backlogs, after), other.is_left_of(before)
   require can_pay(backlogs, total_pages(other.messages), other.allowance)
   claim any kept in after { other.is_left_of(kept) }
-
-  if after.first_where(each => each.had_to_drop(before, backlogs)) is some(kept) {
-    prove other.messages == before.messages[other.lost - before.lost..]
-    prove kept.lost <= other.lost
-    prove other.is_left_of(kept)
-  }
 }
 
 // A share never falls because someone else lets go.
@@ -103,57 +74,23 @@ proof fn holders_only_leave(before: [Inbox], after: [Inbox], age: Int) {
   claim holders(backlogs_of(after), age) <= holders(backlogs_of(before), age)
 
   ids = holding(before, age).map(inbox => inbox.id)
-  prove every inbox in holding(after, age) { ids.has(inbox.id) } by {
-    if before.first_where(each => inbox.is_left_of(each)) is some(earlier) {
-      prove total_pages(inbox.messages) <= total_pages(earlier.messages)
-      prove holding(before, age).has(earlier)
-    }
-  }
-
   pigeonhole(holding(after, age), inbox => inbox.id, ids)
-}
-
-proof fn is_within_itself(inboxes: [Inbox]) {
-  claim is_within(inboxes, inboxes)
-
-  prove every inbox in inboxes { inbox.is_left_of(inbox) }
-}
-
-proof fn within_is_transitive(last: [Inbox], middle: [Inbox], first: [Inbox]) {
-  require is_within(last, middle), is_within(middle, first)
-  claim is_within(last, first)
-
-  prove every inbox in last {
-    any earlier in first { inbox.is_left_of(earlier) }
-  } by {
-    if middle.first_where(each => inbox.is_left_of(each)) is some(between) {
-      if first.first_where(each => between.is_left_of(each)) is some(earlier) {
-        prove inbox.is_left_of(earlier)
-      }
-    }
-  }
 }
 
 pub proof fn reordering_loses_nothing(before: [Inbox], after: [Inbox]) {
   require is_permutation(after, before)
   claim loses_only_what_it_must(before, after)
+}
 
-  prove every inbox in before {
-    after.has(inbox) and inbox.had_to_drop(inbox, backlogs_of(before))
-  }
+pub proof fn empty_topic_is_settled() {
+  claim is_settled([], [])
 
-  prove every inbox in after { before.has(inbox) and inbox.is_left_of(inbox) }
-
-  fair_round(before, after)
+  reordering_loses_nothing([], [])
 }
 
 pub proof fn rounds_combine(first: [Inbox], middle: [Inbox], last: [Inbox]) {
   require loses_only_what_it_must(first, middle), loses_only_what_it_must(middle, last)
   claim loses_only_what_it_must(first, last)
-
-  unfold loses_only_what_it_must(first, middle)
-  unfold loses_only_what_it_must(middle, last)
-  within_is_transitive(last, middle, first)
 }
 
 proof fn keeps_affordable(wanted: [Inbox], actual: [Inbox], other: List<Inbox>) {

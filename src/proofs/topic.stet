@@ -14,11 +14,6 @@ proof fn exact_bills_are_paid(readers: [Reader], bills: [Bill]) {
   require bills.size == readers.size, not is_overdrawn(readers, bills)
   require every i, bill in bills { bill.is_exact(backlogs(readers), backlogs(readers)[i]) }
   claim everyone_can_pay(readers)
-
-  prove every i, reader in readers { bills[i].parts <= reader.allowance * parts_per_page }
-  prove every i, reader in readers {
-    bills[i].parts * shares.grains_per_part() <= reader.allowance * shares.grains_per_page()
-  }
 }
 
 proof fn backlogs_match(readers: [Reader], log: Log) {
@@ -34,7 +29,6 @@ proof fn is_already_settled(readers: [Reader], log: Log) {
   claim is_settled(inboxes, inboxes)
 
   backlogs_match(readers, log)
-  fairness.reordering_loses_nothing(inboxes, inboxes)
 }
 
 proof fn sorting_loses_nothing(
@@ -48,8 +42,6 @@ proof fn sorting_loses_nothing(
   claim loses_only_what_it_must(wanted, inboxes_of(sorted, messages))
 
   permutation_map(sorted, unsorted, reader => reader.inbox(messages))
-  fairness.reordering_loses_nothing(inboxes_of(unsorted, messages), inboxes_of(sorted, messages))
-  fairness.rounds_combine(wanted, inboxes_of(unsorted, messages), inboxes_of(sorted, messages))
 }
 
 proof fn inboxes_after_leave(readers: [Reader], messages: [List<u8>], id: ReaderId) {
