@@ -28,6 +28,8 @@
 - Another machine's address (for IPv6, its /48) may hold half of the pool across its connections, or
   the largest allowance if that's more. Clients on the broker's own machine have no such quota.
 - A message counts as read when `next` takes it. It isn't sent again if the connection then fails.
+- A reader that relies on sharing can lose more by its own `next`: the read raises the others' shares,
+  and if they have to let go, its own share rises too. It still gets the message that it asked for.
 - A loss ends a `next` that's waiting, with `none lost=N`.
 - A reader may be silent between commands for as long as it likes. Any other connection is closed
   after a minute of silence, and so is any that stalls that long in a command or in reading a reply.

@@ -72,31 +72,49 @@ been measured is 277 MiB, with 1000 readers blocked on `stats` replies that they
 
 ## What's proved, and what's tested
 These are proved of the broker's state, for any run of subscribes, publishes, reads and departures:
-- The charges in a `stats` report add up exactly to the pages that are missing from the pool.
+- The charges in a `stats` report add up exactly to the pages that are missing from the pool. Each
+  is that reader's equal share of the pages that it holds, rounded up or down to a 720720th.
 - A topic holds just as many pages as its longest backlog, and every other page is in the pool.
 - A reader whose backlog fits its allowance, counting any new message, stays subscribed and keeps
-  that whole backlog, whatever another reader or a publisher does. Nor can they get a reader that
-  chose `drop` disconnected.
-- Nobody is charged more than its allowance, the allowances never add up to more than the pool, and
-  there are always free pages for a new message.
+  those same messages, whatever anyone else does. Its own `next` costs it only the one message.
+- A reader loses something only when it can't pay its exact share, and no more than it has to: no
+  other choice of losses that lets everyone pay would have left it more.
+- A reader that chose `drop` loses only its oldest messages, and is never disconnected for not
+  paying. One that chose `disconnect` never misses a message while it stays.
+- `next` takes the reader's oldest message, byte for byte, with the count of those that it lost just
+  before. So messages come whole, once and in order, and nothing on another topic affects them.
+- Nobody owes or is charged more than its allowance, the allowances never add up to more than the
+  pool, and there are always free pages for a new message.
+- A subscribe is accepted, on the terms that it asked for and with an id that's never been used,
+  unless the allowance is too large, its address is over its quota or the pool is exhausted.
+- Every operation ends, however many losses it sets off.
+- A reply to `next` is at most 256 bytes more than its message, and one to `stats` is at most 256
+  bytes times its number of lines, given names of up to 128 bytes.
 - No index or sum in the program goes out of range, apart from counting past 2^63.
 
-These are only tested, against a plain model that bills each message separately:
-- The shares are equal, and each reader gets an id of its own.
-- A reader loses something only when it can't pay, no more than it has to, and in the way it chose.
-- Messages arrive whole, once and in order, with the right count of those lost.
+Apart from the last two, the proofs stop at `Broker`, in broker.stet. They rely on the claims of
+Stet's own libraries. These are only tested:
+- **The connections.** Reading commands, passing them to the broker, the text of replies, waiting,
+  waking an evicted reader, timeouts, shutdown and clients that act at once are tested on a
+  simulated network. Telling a local address from a remote one has unit tests.
+- **That `stats` lists each reader once.** The broker is compared with a plain model that bills each
+  message separately, which checks the proved rules again, with enough readers to round the shares.
+- **Memory outside the pool.** test/memory.stet checks the built broker against the bounds above,
+  with the pool full and every reader blocked. It's skipped on a machine without /proc.
+- **Full size.** test/run.stet fills the pool with the largest messages, for 1000 readers.
 
-The protocol, waiting, timeouts, shutdown and clients that act at once are tested on a simulated
-network, and the quota for an address by unit tests. test/run.stet fills the built broker's pool
-with the largest messages, for 1000 readers.
+How long an operation takes is neither proved nor tested, and every client waits while one runs. It's
+one pass over the topic's readers for each round of losses. The slowest that has been measured is a
+chain in which each disconnection causes the next: 20 ms for 1000 readers, and 180 ms for 4090.
 
 ## The code
 | In src/ | |
 |-|-|
 | pages.stet | The pool, and the log of pages that holds a topic's messages |
-| shares.stet | What an exact share is, for the claims |
 | billing.stet, fraction.stet | Each reader's charge, from the sizes of the backlogs |
 | topic.stet | A topic's readers, and what happens to those who can't pay |
 | broker.stet | All of the topics, and the granting of allowances |
 | hub.stet | Shares the broker among connections, and wakes them |
 | protocol.stet, talk.stet | The wire format, and one connection's loop |
+| shares.stet, message_lists.stet, fairness.stet | What the claims mean by a share, a backlog's messages and a fair loss. None of this runs |
+| proofs/ | Lemmas |
