@@ -16,8 +16,7 @@ part proofs/billing
 pub const parts_per_page = 720_720
 
 // An estimate counts in these, so it's seldom in doubt about which part a share falls in.
-const sliver_bits = 40
-const slivers_per_part = 1 << sliver_bits
+const slivers_per_part = 1 << 60
 
 pub type Backlog = Int where 0 <= it <= 1 << 32  // in pages
 pub type Parts = Int where 0 <= it <= (1 << 32) * parts_per_page
@@ -59,13 +58,12 @@ pub fn estimate(backlogs: [Backlog]) -> Estimate {
   }
 
   var bills = List<Bill>(), bill = Bill {}, billed: Backlog = 0, is_exact = true
-  var low: i128 = 0, high: i128 = 0  // The share of `billed` pages is between these, in slivers.
+  var total = Bracket {}  // the share of `billed` pages
   bills.reserve(backlogs.size)
   for i, backlog in backlogs {
     invariant bills.size == i and billed == if i == 0 { 0 } else { backlogs[i - 1] }
-    invariant low * grains_per_part()
-      <= share(backlogs, billed) * slivers_per_part
-      <= high * grains_per_part()
+    invariant total.holds(share(backlogs, billed))
+      and total.low() <= billed * parts_per_page * slivers_per_part
     invariant i == backlogs.size or bill.is_fair(backlogs, billed)
     invariant i == backlogs.size or not is_exact or bill.is_exact(backlogs, billed)
     invariant every j in 0..i { bills[j].is_fair(backlogs, backlogs[j]) }
@@ -75,13 +73,25 @@ pub fn estimate(backlogs: [Backlog]) -> Estimate {
 
     if backlog > billed {
       sharers = backlogs.size - i
-      proof shares.share_of_next(backlogs, i, backlog)
-      (least, most) = slivers_each(backlog - billed, sharers)
-      low += least
-      high += most
+      cost = (backlog - billed) * parts_per_page
+      sum = total.plus(cost, sharers)
+      proof {
+        shares.share_of_next(backlogs, i, backlog)
+        shares.page_divides_exactly(sharers)
+        total.adds_up(
+          sum,
+          cost,
+          sharers,
+          share(backlogs, billed),
+          (backlog - billed) * page_cost(sharers),
+        )
+      }
+
+      total = sum
       billed = backlog
-      bill = rounded_up(low, sharers)
-      if bill != rounded_up(high, sharers) { is_exact = false }
+      bill = total.bill(sharers)
+      proof total.rounds_up(sharers, backlogs, backlog)
+      if total.is_in_doubt() { is_exact = false }
     }
 
     bills.push(bill)
@@ -90,34 +100,54 @@ pub fn estimate(backlogs: [Backlog]) -> Estimate {
   Estimate { bills, is_exact }
 }
 
-// Returns an equal share of some pages in slivers, rounded down and rounded up.
-fn slivers_each(pages: Backlog, sharers: Size) -> (i128, i128) {
-  require sharers >= 1
-  claim 0 <= result.0 <= result.1 <= pages * parts_per_page * slivers_per_part
-  claim result.0 * grains_per_part()
-    <= pages * page_cost(sharers) * slivers_per_part
-    <= result.1 * grains_per_part()
+// A number of parts and slivers, which may be too low by `slack` slivers. A whole part of slack
+// means that there's no upper bound.
+data Bracket { parts: Size = 0, slivers: Slivers = 0, slack: Slivers = 0 }
+  where slivers < slivers_per_part
 
-  cost = i128(pages * parts_per_page) * slivers_per_part
-  least = cost / sharers
-  most = if least * sharers == cost { least } else { least + 1 }
-  proof {
-    shares.page_divides_exactly(sharers)
-    scales_bounds(least, most, cost, sharers, pages * page_cost(sharers) * slivers_per_part)
-  }
+type Slivers = Int where 0 <= it <= slivers_per_part
 
-  (least, most)
+spec fn Bracket.low(self) -> Int { @parts * slivers_per_part + @slivers }
+
+spec fn Bracket.holds(self, grains: Int) -> Bool {
+  @low() * grains_per_part() <= grains * slivers_per_part
+    and (@slack == slivers_per_part
+      or grains * slivers_per_part <= (@low() + @slack) * grains_per_part())
 }
 
-fn rounded_up(slivers: i128, sharers: Size) -> Bill {
-  require 0 <= slivers <= (1 << 32) * parts_per_page * slivers_per_part
-  claim result.sharers == sharers
-  claim (result.parts - 1) * slivers_per_part < slivers <= result.parts * slivers_per_part
-  claim result.is_rounded == (slivers < result.parts * slivers_per_part)
+// Whether a whole number of parts is among the values that it may have, and isn't the only one.
+fn Bracket.is_in_doubt(self) -> Bool {
+  @slack > 0 and (@slivers == 0 or @slivers + @slack >= slivers_per_part)
+}
 
-  whole = slivers >> sliver_bits
-  is_rounded = whole * slivers_per_part != slivers
-  Bill { parts: Int(whole) + Int(is_rounded), is_rounded, sharers }
+fn Bracket.bill(self, sharers: Size) -> Bill {
+  require @parts + Int(@slivers > 0) <= (1 << 32) * parts_per_page
+
+  is_rounded = @slivers > 0
+  Bill { parts: @parts + Int(is_rounded), is_rounded, sharers }
+}
+
+spec fn Bracket.is_sum(self, other: Bracket, cost: Int, sharers: Int) -> Bool {
+  sharers >= 1
+    and @low()
+      == other.low()
+        + cost / sharers * slivers_per_part
+        + cost % sharers * (slivers_per_part / sharers)
+    and @slack == min(other.slack + cost % sharers, slivers_per_part)
+}
+
+fn Bracket.plus(self, cost: Parts, sharers: Size) -> Bracket {
+  require sharers >= 1, @parts <= 1 << 55
+  claim result.is_sum(self, cost, sharers)
+  claim result.low() <= @low() + cost * slivers_per_part
+
+  left_over = cost % sharers
+  slivers = @slivers + left_over * (slivers_per_part / sharers)
+  Bracket {
+    parts: @parts + cost / sharers + slivers / slivers_per_part,
+    slivers: slivers % slivers_per_part,
+    slack: min(@slack + left_over, slivers_per_part),
+  }
 }
 
 // Bills the readers with fractions of any size. That's slow, so it's only for an estimate in doubt.
