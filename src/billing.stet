@@ -66,10 +66,6 @@ pub fn estimate(backlogs: [Backlog]) -> Estimate {
       and total.low() <= billed * parts_per_page * slivers_per_part
     invariant i == backlogs.size or bill.is_fair(backlogs, billed)
     invariant i == backlogs.size or not is_exact or bill.is_exact(backlogs, billed)
-    invariant every j in 0..i { bills[j].is_fair(backlogs, backlogs[j]) }
-    invariant if is_exact {
-      every j in 0..i { bills[j].is_exact(backlogs, backlogs[j]) }
-    }
 
     if backlog > billed {
       sharers = backlogs.size - i

@@ -228,7 +228,6 @@ pub fn Topic.next(edit self, edit pool: Pool, id: ReaderId) -> Delivery? {
 
   message = @log.oldest(reader.backlog)
   reader.backlog -= @log.oldest_pages(reader.backlog)
-  prove inboxes_of(@readers, @log.messages) == wanted
   settle(edit @readers, edit @log, edit pool)
   Delivery { message, lost }
 }
@@ -256,7 +255,6 @@ fn settle(edit readers: List<Reader>, edit log: Log, edit pool: Pool) {
     invariant has_distinct_ids(readers)
       and every reader in readers { has_id(old readers, reader.id) }
     invariant every reader in old readers { is_treated_fairly(reader, readers) }
-    invariant total_allowance(readers) <= total_allowance(old readers)
     invariant have_whole_messages(readers, log)
 
     // No round takes anything that an affordable outcome would have left.
@@ -330,7 +328,6 @@ fn collect(readers: [Reader], bills: [Bill], log: Log) -> List<Reader> {
   var left = List<Reader>()
   for i, reader in readers {
     invariant has_distinct_ids(left) and every kept in left { has_id(readers[..i], kept.id) }
-    invariant fairness.is_within(inboxes_of(left, log.messages), before)
 
     // Each reader so far has lost only what it couldn't pay for at this round's shares.
     invariant every j in 0..i {

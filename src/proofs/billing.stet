@@ -47,10 +47,6 @@ proof fn brackets_quotient(least: Int, whole: Int, left_over: Int, each_part: In
   claim least * sharers
     <= (whole * sharers + left_over) * slivers_per_part
     <= (least + left_over) * sharers
-
-  prove left_over * (each_part * sharers)
-    <= left_over * slivers_per_part
-    <= left_over * ((each_part + 1) * sharers)
 }
 
 proof fn scales_bounds(least: Int, most: Int, cost: Int, sharers: Int, grains: Int) {

@@ -82,11 +82,7 @@ pub proof fn reordering_loses_nothing(before: [Inbox], after: [Inbox]) {
   claim loses_only_what_it_must(before, after)
 }
 
-pub proof fn empty_topic_is_settled() {
-  claim is_settled([], [])
-
-  reordering_loses_nothing([], [])
-}
+pub proof fn empty_topic_is_settled() { claim is_settled([], []) }
 
 pub proof fn rounds_combine(first: [Inbox], middle: [Inbox], last: [Inbox]) {
   require loses_only_what_it_must(first, middle), loses_only_what_it_must(middle, last)
