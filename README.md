@@ -105,7 +105,7 @@ Stet's own libraries. These are only tested:
 
 How long an operation takes is neither proved nor tested, and every client waits while one runs. It's
 one pass over the topic's readers for each round of losses. The slowest that has been measured is a
-chain in which each disconnection causes the next: 20 ms for 1000 readers, and 180 ms for 4090.
+chain in which each disconnection causes the next: about 30 ms for 1000 readers, and 200 ms for 4090.
 
 ## The code
 | In src/ | |
