@@ -4,9 +4,10 @@
 - **Who reads a message?** The spec doesn't say. Here a message goes to the readers of its topic,
   and a connection reads one topic, so a flood on one topic can't push out another's messages. A
   client that wants two topics opens two connections, each with its own allowance.
-- **May a publisher overrun a reader?** Here it may. Publishers never wait for readers, and a new
-  message counts toward a reader's "whole backlog". So a flood, or one message that's larger than a
-  reader's allowance, can cost that reader its backlog or its connection.
+- **May a publisher overrun a reader?** Here it may, unless the reader has already asked for its
+  messages (rule 8). Publishers never wait for a client, and a new message counts toward a reader's
+  "whole backlog". So a flood, or one message that's larger than a reader's allowance, can cost that
+  reader its backlog or its connection.
 - **Who is a client?** The spec has no sign-in, so anyone who can connect may publish, subscribe and
   see everyone's charges.
 
@@ -20,6 +21,8 @@
    my connection.
 6. I get my messages whole, once and in order, and I'm told how many I lost.
 7. A message is stored once, and its cost is divided equally among those who have yet to read it.
+8. If I can afford my backlog alone, and the broker has received my `next` and can write to me, no
+   publish takes me past my allowance before that `next` is answered.
 
 ## Other rules
 - A message that's published to a topic with no readers isn't kept.

@@ -50,6 +50,10 @@ A command is a line of up to 256 bytes. Commands may be pipelined, and are answe
 | `next`, or `next MS` to wait up to 60000 ms | `message SIZE lost=N`, then the bytes and a newline, or `none lost=N`. The reader stops paying for that message. N counts those that it lost since its last `next` |
 | `stats` | A `pool` line, and then a `reader` line for each reader, as above. Amounts are in pages |
 
+To keep up with bursts, a reader can send many `next MS` commands ahead. A publish then waits for
+the broker to answer them, if it would otherwise take that reader past its allowance. It never waits
+for a client to send or read.
+
 A topic is 1 to 128 visible ASCII characters. A message is up to 65536 bytes, and takes whole pages,
 at least one.
 
@@ -101,6 +105,7 @@ Stet's own libraries. These are only tested:
   message separately, which checks the proved rules again, with enough readers to round the shares.
 - **Memory outside the pool.** test/memory.stet checks the built broker against the bounds above,
   with the pool full and every reader blocked. It's skipped on a machine without /proc.
+- **Bursts.** test/bursts.stet checks that readers who have asked ahead lose nothing.
 - **Full size.** test/run.stet fills the pool with the largest messages, for 1000 readers.
 
 How long an operation takes is neither proved nor tested, and every client waits while one runs. It's
@@ -114,7 +119,7 @@ chain in which each disconnection causes the next: about 30 ms for 1000 readers,
 | billing.stet, fraction.stet | Each reader's charge, from the sizes of the backlogs |
 | topic.stet | A topic's readers, and what happens to those who can't pay |
 | broker.stet | All of the topics, and the granting of allowances |
-| hub.stet | Shares the broker among connections, and wakes them |
+| hub.stet | Shares the broker among connections, wakes them, and has publishers take turns |
 | protocol.stet, talk.stet | The wire format, and one connection's loop |
 | shares.stet, message_lists.stet, fairness.stet | What the claims mean by a share, a backlog's messages and a fair loss. None of this runs |
 | proofs/ | Lemmas |

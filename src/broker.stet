@@ -120,6 +120,10 @@ pub fn Broker.reader(self, name: Str, id: ReaderId) -> read Reader? {
   (try @topics.get(name)).readers.first_where(reader => reader.id == id)
 }
 
+pub fn Broker.has_reader_where(self, name: Str, test: fn(Reader) -> Bool) -> Bool {
+  @topics.get(name) is some(entry) and entry.readers.any(test)
+}
+
 fn Broker.granted_pages(self) -> Int {
   claim result == @granted()
 

@@ -32,7 +32,7 @@ fn main() {
     fail config.exit_error(2, "there isn't enough memory: lower --pages or --max-clients")
   }
 
-  with Hub = SharedBroker { broker: Broker(pages, max_allowance else pages.ceil_div(4)) } {
+  with Hub = SharedBroker(Broker(pages, max_allowance else pages.ceil_div(4))) {
     has_listened = listener.serve(
       address.host,
       address.port,

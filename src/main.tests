@@ -265,6 +265,31 @@ test "a waiting reader gets the next message at once, after its earlier replies"
   })
 }
 
+test "a waiting reader gets the first of two messages that are published at once, and can pay" {
+  with_server(() => {
+    expect send("ann", "subscribe news 1 disconnect\nnext 60000\n") == "ok reader=1\n"
+    simulate(only: [], () => {
+      _ = tasks.map_index(2, i => send("author-{i}", "publish news 1\n{i}\n"))
+    })
+
+    seen = receive("ann") + send("ann", "next\n")
+    expect seen.lines().sorted() == ["0", "1", "message 1 lost=0", "message 1 lost=0"]
+  })
+}
+
+test "publishers don't go on waiting for a reader that has hung up" {
+  with_server(() => {
+    expect send("ann", "subscribe news 1 drop\nnext 60000\n") == "ok reader=1\n"
+    simulate(only: [], () => {
+      _ = tasks.map_index(4, i => if i == 0 {
+        close("ann")
+      } else {
+        expect send("author-{i}", "publish news 1\n{i}\n").starts_with("ok readers=")
+      })
+    })
+  })
+}
+
 test "a wait ends when its time is up" {
   with_server(() => {
     subscribe("ann", "news 1 drop")

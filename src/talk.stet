@@ -75,6 +75,10 @@ expect origin_of(addr.parse("192.0.2.1"), 7) == :remote(7)
 expect origin_of(none, 7) == :remote(7)
 
 fn read_command(edit connection: Connection, membership: Membership?) -> protocol.Command {
+  if membership is not none and take_buffered_next(edit connection) is some(wait) {
+    return :next(wait)
+  }
+
   line = if membership is some(member) {
     read_line_unless_evicted(edit connection, member)
   } else {
@@ -82,6 +86,14 @@ fn read_command(edit connection: Connection, membership: Membership?) -> protoco
   }
 
   protocol.parse_command(line) else fail Dismissal.bad_command
+}
+
+// Reading a line may let publishers run, and they wouldn't know that this reader has asked.
+fn take_buffered_next(edit connection: Connection) -> Duration? {
+  end = try connection.buffered().first_items(protocol.max_line_size + 1).find('\n')
+  some(:next(wait)) = protocol.parse_command(connection.buffered()[..end]) else return none
+  connection.skip(end + 1)
+  wait
 }
 
 fn read_line_unless_evicted(edit connection: Connection, member: Membership) -> List<u8> {
@@ -118,23 +130,28 @@ fn publish(edit connection: Connection, name: Str, size: Size) {
   if size > max_message_size { fail listener.EndReason.too_long }
   message = connection.read_exact(size)
   _ = connection.read_line(0)  // Only a line ending may follow.
-  connection.send("ok readers={Hub.publish(name, message)}\n")
+  reader_count = hub.publish_in_turn(name, message) catch _ { fail listener.EndReason.draining }
+  connection.send("ok readers={reader_count}\n")
 }
 
 // The reader lets go of the message before it's sent, so a blocked socket can't hold on to pages.
 fn send_next(edit connection: Connection, membership: Membership?, wait: Duration) {
   some(member) = membership else return connection.send("error not-subscribed\n")
-  wait_for_news(edit connection, member, wait)
+  deadline = Clock.monotonic() + wait
+
+  // A flush can wait for the client, so it has to come before publishers start to wait for this.
+  if wait > 0s and not Hub.has_news(member.topic, member.id) { connection.flush() }
+  Hub.ask(member.id)
+  if not tasks.yield_now() { fail listener.EndReason.draining }  // Buffered `next`s never wait.
+  wait_for_news(edit connection, member, deadline)
   delivery = Hub.next(member.topic, member.id) else fail Dismissal.cannot_pay
   connection.send(protocol.delivery_reply(delivery))
 }
 
 // Only a message can end the wait early, since a reader with no backlog can always pay.
-fn wait_for_news(edit connection: Connection, member: Membership, wait: Duration) {
-  deadline = Clock.monotonic() + wait
+fn wait_for_news(edit connection: Connection, member: Membership, deadline: MonotonicTime) {
   while Clock.monotonic() < deadline and not Hub.has_news(member.topic, member.id) {
     if listener.is_draining() { fail listener.EndReason.draining }
-    connection.flush()
     outcome = connection.wait_for(
       hub.on_message(member.topic),
       min(deadline - Clock.monotonic(), shutdown_check_interval),

@@ -59,8 +59,7 @@ fn main() {
   var number = 0
   for do_authors_read in [false, true] {
     for reader_count in [1, 2, 5] {
-      // Several authors' messages can arrive at the same moment, so their readers need more room.
-      for (author_count, allowance) in [(1, 1), (2, 20), (5, 50)] {
+      for (author_count, allowance) in [(1, 1), (2, 1), (5, 1), (2, 20), (5, 50)] {
         number += 1
         check("news-{number}", Case { author_count, do_authors_read, reader_count, allowance })
       }
