@@ -346,6 +346,17 @@ test "a reader whose socket is blocked holds up nobody, and no more pages than i
   })
 }
 
+test "a reader that can pay isn't cut off for being slow to take its replies" {
+  with_server(() => {
+    expect send("ann", "subscribe news 10 drop\n" + "next 60000\n".repeat(3)) == "ok reader=1\n"
+    message = "x".repeat(40_000)
+    publish("news", [message, message, message])
+    wait(2m)
+    expect send("monitor", "stats\n").contains(" readers=1\n")
+    expect receive("ann") == "message 40000 lost=0\n{message}\n".repeat(3)
+  })
+}
+
 test "whatever order clients act in, a reader that could pay alone gets everything" {
   with_server(() => {
     subscribe("rich", "news 4 disconnect")
