@@ -1,7 +1,7 @@
 // These tests run the real main on a simulated network and clock, so a wait takes no time and a
 // race can be repeated.
 import tasks
-import server/scenarios { checkpoint, close, send_sigterm, wait, write_bytes }
+import server/scenarios { checkpoint, close, send_sigterm, wait, write_bytes, write_bytes_until }
 
 with scenarios
 
@@ -354,6 +354,63 @@ test "a reader that can pay isn't cut off for being slow to take its replies" {
     wait(2m)
     expect send("monitor", "stats\n").contains(" readers=1\n")
     expect receive("ann") == "message 40000 lost=0\n{message}\n".repeat(3)
+  })
+}
+
+// Leaves "ann" with a backlog of "b", and more replies than its socket can hold. The server holds
+// some replies back, so their number and the last request decide which of its calls is blocked.
+fn block_reader(policy: Str, last_request: Str) {
+  requests = "next 60000\n" + "stats\n".repeat(each(700, 1100, 3000)) + last_request
+  expect send("ann", "subscribe news 2 {policy}\n{requests}") == "ok reader=1\n"
+  publish("news", ["a", "b"])
+}
+
+fn each_request() -> Text { each("", "publish other 1\nx\n", "subscribe news 1 drop\n") }
+
+test "a reader that can pay keeps its backlog, however long it leaves its replies" {
+  with_server(() => {
+    block_reader(each("drop", "disconnect"), each_request())
+    wait(each(2m, 24h))
+    expect receive("ann").starts_with("message 1 lost=0\na\npool ")
+    expect send("ann", "next\n") == "message 1 lost=0\nb\n"
+  })
+}
+
+test "a reader that can't pay gives up its connection, even if it never takes its replies" {
+  with_options(["--pages", "40", "--max-clients", "2"], () => {
+    block_reader("disconnect", each_request())
+    publish("news", ["c", "d"])
+    wait(2m)
+    for name in ["bob", "cat"] { subscribe(name, "news 1 drop") }
+  })
+}
+
+test "a reader that's dismissed gives up its connection, even if it never takes its replies" {
+  with_options(["--pages", "40", "--max-clients", "2"], () => {
+    // There are few enough replies that the server gets to the bad line.
+    requests = "next 60000\n" + "stats\n".repeat(200) + each("eat pears", "x".repeat(300)) + "\n"
+    expect send("ann", "subscribe news 10 drop\nnext 60000\n{requests}") == "ok reader=1\n"
+    publish("news", ["x".repeat(40_000), "x".repeat(20_000)])
+    wait(3m)
+    for name in ["bob", "cat"] { subscribe(name, "news 1 drop") }
+  })
+}
+
+test "a client that isn't a reader may not leave its replies" {
+  with_options(["--pages", "40", "--max-clients", "1"], () => {
+    _ = write_bytes_until("ann", "stats\n".repeat(5000), 1s, _ => true)
+    wait(2m)
+    subscribe("bob", "news 1 drop")
+  })
+}
+
+test "a shutdown ends a reader that isn't taking its replies" {
+  with_server(() => {
+    block_reader("drop", each_request())
+    since = checkpoint()
+    send_sigterm()
+    expect since.exit_codes() == [0]
+    expect checkpoint().at - since.at <= 4000
   })
 }
 
