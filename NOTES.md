@@ -34,7 +34,9 @@
 - A reader that relies on sharing can lose more by its own `next`: the read raises the others' shares,
   and if they have to let go, its own share rises too. It still gets the message that it asked for.
 - A loss ends a `next` that's waiting, with `none lost=N`.
-- A reader may be silent between commands for as long as it likes. Any other connection is closed
-  after a minute of silence, and so is any that stalls that long in a command or in reading a reply.
+- A reader may be silent between commands, or leave its replies unread, for as long as it likes. Any
+  other connection is closed after a minute of either, and so is any that stalls that long in a
+  command.
+- A reader that's disconnected for not paying has a minute to take its last replies and its `bye`.
 - A client that closes its sending side while `next` is waiting is taken to have left.
 - If a message isn't followed by a line ending, it isn't published, and the reply is `bye too-long`.

@@ -42,22 +42,46 @@ table Dismissal | code: Str {
 }
 
 pub fn handle_connection(edit connection: Connection) {
-  run_commands(edit connection) catch Dismissal(reason) { connection.send("bye {reason.code}\n") }
+  run_commands(edit connection) catch ending {
+    connection.write_timeout = request_timeout  // It's no longer a reader, if it was one.
+    match ending {
+      Dismissal(reason) => connection.send("bye {reason.code}\n")
+      listener.EndReason(reason) => fail reason
+    }
+  }
 }
 
 fn run_commands(edit connection: Connection) {
   origin = origin_of(connection.address(), connection.source())
   var membership: Membership? = none
-  loop {
-    connection.mark_idle()
-    match read_command(edit connection, membership) {
-      :subscribe(name, allowance, policy) => {
-        connection.send(subscribe(edit membership, name, origin, allowance, policy))
-      }
-      :publish(name, size) => publish(edit connection, name, size)
-      :next(wait) => send_next(edit connection, membership, wait)
-      :stats => connection.send(protocol.stats_reply(Hub.report()))
+  while membership is none { run_command(edit connection, edit membership, origin) }
+  (name, id) = membership.map(member => (member.topic, member.id)) else panic("it has subscribed")
+
+  // A reader may be as slow as it can pay for, to ask or to take its replies. TCP drops a dead one.
+  connection.idle_timeout = forever
+  connection.write_timeout = forever
+  tasks.cancel_when(
+    () => loop { run_command(edit connection, edit membership, origin) },
+    () => wait_until_overdue(name, id),
+  )
+}
+
+// A reader that's evicted has a while to take its last replies and its goodbye.
+fn wait_until_overdue(name: Str, id: ReaderId) {
+  if hub.on_eviction(name).wait_until(() => Hub.is_evicted(name, id)) {
+    _ = tasks.sleep(request_timeout)
+  }
+}
+
+fn run_command(edit connection: Connection, edit membership: Membership?, origin: Origin) {
+  connection.mark_idle()
+  match read_command(edit connection, membership) {
+    :subscribe(name, allowance, policy) => {
+      connection.send(subscribe(edit membership, name, origin, allowance, policy))
     }
+    :publish(name, size) => publish(edit connection, name, size)
+    :next(wait) => send_next(edit connection, membership, wait)
+    :stats => connection.send(protocol.stats_reply(Hub.report()))
   }
 }
 
@@ -97,8 +121,6 @@ fn take_buffered_next(edit connection: Connection) -> Duration? {
 }
 
 fn read_line_unless_evicted(edit connection: Connection, member: Membership) -> List<u8> {
-  // A reader may be as slow as it can pay for. TCP keepalive drops a dead one.
-  connection.idle_timeout = forever
   line = connection.read_line_or(
     protocol.max_line_size,
     hub.on_eviction(member.topic),
