@@ -12,6 +12,7 @@ const largest = 65_536
 // These come from README.md, and not from the code that they judge.
 const at_start = (64 + 16) * mib
 fn per_connection(max_clients: Int) -> Int { 256 * kib + 256 * max_clients }
+const per_socket = 384 * kib
 
 fn process_file(server: exec.Child, name: Str) -> Text {
   io.read("/proc/{Exec.pid(server)}/{name}").utf8_lossy()
@@ -28,6 +29,18 @@ fn processor_ticks(server: exec.Child) -> Int {
   stat = process_file(server, "stat")
   fields = (stat.cut_last(')').1 else panic("no command name")).words().list()
   number_in(fields[11]) + number_in(fields[12])
+}
+
+// The most that the system has queued, in both directions, on any one of the server's sockets.
+fn fullest_socket() -> Int {
+  port = ":{Int(harness.listen_port()).hex(4).upper_ascii()}"
+  sizes = io.read("/proc/net/tcp").utf8_lossy().lines().filter_map(line => {
+    fields = line.words().list()
+    if not fields[1].ends_with(port) { return none }
+    fields[4].split(':').list().sum(queue => queue.parse_digits(16) else panic("no queue's size"))
+  })
+
+  sizes.max() else panic("the server has no sockets")
 }
 
 // The server stops working once every socket is full.
@@ -93,6 +106,30 @@ fn check_refuses_too_little_memory() {
   }
 }
 
+// The system gives a fast connection larger buffers, which the client can then fill.
+fn check_full_socket() {
+  server = harness.start()
+  var reader = connect(), author = connect()
+  expect_line(reader.ask("subscribe news 4000 drop\n"), "ok reader=1")
+  message = "{largest}\n{"x".repeat(largest)}\n"
+  for _ in 0..200 {
+    expect_line(author.ask("publish news {message}"), "ok readers=1")
+  }
+
+  for _ in 0..2000 { reader.connection.send("publish nobody {message}") }
+  for _ in 0..2000 { expect_line(reader.read_line(), "ok readers=0") }
+
+  _ = tasks.within(1s, () => {
+    reader.connection.send("next\n".repeat(2 * mib)) catch _ {}
+  })
+
+  wait_until_idle(server)
+  expect_at_most("in one socket", fullest_socket(), per_socket)
+
+  _ = take reader
+  harness.stop(server)
+}
+
 fn main() {
   check_refuses_too_little_memory()
   if not io.exists("/proc/self/status") {
@@ -102,6 +139,8 @@ fn main() {
     )
     return
   }
+
+  check_full_socket()
 
   // With many clients the largest reply is a `stats`, and with few it's a message.
   check_blocked_readers(1024, 1000, "stats\n".repeat(200))
