@@ -74,6 +74,10 @@ for each of `--max-clients`, since `stats` has a line for every reader. That's 5
 With the defaults it starts within 16 MiB of the pool's size, at 72 MiB. The most that has
 been measured is 277 MiB, with 1000 readers blocked on `stats` replies that they didn't read.
 
+The operating system holds up to 384 KiB more for each socket, and usually 256 KiB when it's blocked.
+The check at the start doesn't count that, but a container's limit does. The broker keeps those
+buffers small, so a connection carries at most about 128 KiB in each round trip.
+
 ## What's proved, and what's tested
 These are proved of the broker's state, for any run of subscribes, publishes, reads and departures:
 - The charges in a `stats` report add up exactly to the pages that are missing from the pool. Each

@@ -1,6 +1,7 @@
 // Handles one connection: it reads each command, runs it, and sends the reply.
 import addr
 import net
+import sockets { Sockets }
 import tasks
 import server/listener { Connection }
 import ./hub { Hub }
@@ -42,11 +43,22 @@ table Dismissal | code: Str {
 }
 
 pub fn handle_connection(edit connection: Connection) {
+  limit_socket_buffers(connection)
   run_commands(edit connection) catch ending {
     connection.write_timeout = request_timeout  // It's no longer a reader, if it was one.
     match ending {
       Dismissal(reason) => connection.send("bye {reason.code}\n")
       listener.EndReason(reason) => fail reason
+    }
+  }
+}
+
+// Otherwise the system lets them grow to megabytes, which nobody is charged for.
+fn limit_socket_buffers(connection: Connection) {
+  for buffer in [sockets.SocketOption.send_buffer, :receive_buffer] {
+    if Sockets.set_option(connection.socket, buffer, :number(max_message_size)) is :failed(why) {
+      Log.line("closing a connection whose buffers can't be limited: {why}")
+      fail listener.EndReason.aborted
     }
   }
 }
