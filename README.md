@@ -82,7 +82,8 @@ buffers small, so a connection carries at most about 128 KiB in each round trip.
 These are proved of the broker's state, for any run of subscribes, publishes, reads and departures:
 - The charges in a `stats` report add up exactly to the pages that are missing from the pool. Each
   is that reader's equal share of the pages that it holds, rounded up or down to a 720720th.
-- A topic holds just as many pages as its longest backlog, and every other page is in the pool.
+- A topic holds just as many pages as its longest backlog, and every other page is in the pool. No
+  page holds more than 4096 bytes.
 - A reader whose backlog fits its allowance, counting any new message, stays subscribed and keeps
   those same messages, whatever anyone else does. Its own `next` costs it only the one message.
 - A reader loses something only when it can't pay its exact share, and no more than it has to: no

@@ -13,6 +13,8 @@ unique type Page {
   bytes: List<u8>,
   to_message_end: MessagePages = 1,  // counts this page and the message's later ones
 }
+  // Otherwise a count of pages would say nothing about memory.
+  claim @bytes.size <= page_size
 
 // Even an empty message takes a page, since keeping it isn't free.
 pub fn pages_for(message: Message) -> MessagePages {
