@@ -80,8 +80,9 @@ buffers small, so a connection carries at most about 128 KiB in each round trip.
 
 ## What's proved, and what's tested
 These are proved of the broker's state, for any run of subscribes, publishes, reads and departures:
-- The charges in a `stats` report add up exactly to the pages that are missing from the pool. Each
-  is that reader's equal share of the pages that it holds, rounded up or down to a 720720th.
+- A `stats` report lists each reader once, and its charges add up exactly to the pages that are
+  missing from the pool. Each is that reader's equal share of the pages that it holds, rounded up or
+  down to a 720720th.
 - A topic holds just as many pages as its longest backlog, and every other page is in the pool. No
   page holds more than 4096 bytes.
 - A reader whose backlog fits its allowance, counting any new message, stays subscribed and keeps
@@ -106,12 +107,13 @@ Stet's own libraries. These are only tested:
 - **The connections.** Reading commands, passing them to the broker, the text of replies, waiting,
   waking an evicted reader, timeouts, shutdown and clients that act at once are tested on a
   simulated network. Telling a local address from a remote one has unit tests.
-- **That `stats` lists each reader once.** The broker is compared with a plain model that bills each
-  message separately, which checks the proved rules again, with enough readers to round the shares.
 - **Memory outside the pool.** test/memory.stet checks the built broker against the bounds above,
   with the pool full and every reader blocked. It's skipped on a machine without /proc.
 - **Bursts.** test/bursts.stet checks that readers who have asked ahead lose nothing.
 - **Full size.** test/run.stet fills the pool with the largest messages, for 1000 readers.
+
+The broker is also compared with a plain model that bills each message separately, which checks the
+proved rules again, with enough readers to round the shares.
 
 How long an operation takes is neither proved nor tested, and every client waits while one runs. It's
 one pass over the topic's readers for each round of losses. The slowest that has been measured is a

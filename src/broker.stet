@@ -27,6 +27,12 @@ spec fn Account.is_among(self, readers: [Reader]) -> Bool {
   readers.has(@reader) and topic.is_equal_share(@charge, @reader, readers)
 }
 
+spec fn has_accounts_for(accounts: [Account], name: Str, readers: [Reader]) -> Bool {
+  every reader in readers {
+    any account in accounts { account.topic == name and account.reader == reader }
+  }
+}
+
 // The pool and everyone's charges, at one moment.
 pub data Report { pool_pages: Pages, granted_pages: Int, used_pages: Int, accounts: List<Account> }
 
@@ -268,6 +274,7 @@ pub fn Broker.next(edit self, name: Str, id: ReaderId) -> Delivery? {
 // The pages in use are counted at the pool, and the charges are worked out from the backlogs.
 pub fn Broker.report(self) -> Report {
   claim result.accounts.sum(account => account.charge) == result.used_pages * parts_per_page
+  claim result.used_pages == @pool_pages + spare_pages - @pool.size()
   claim result.pool_pages == @pool_pages and result.granted_pages == @granted()
   claim result.used_pages <= result.granted_pages <= result.pool_pages
   claim every account in result.accounts {
@@ -276,6 +283,7 @@ pub fn Broker.report(self) -> Report {
 
   // There's an account for each reader, and each is charged an equal share of its pages.
   claim every account in result.accounts { account.is_among(@readers_of(account.topic)) }
+  claim every name: Text { has_accounts_for(result.accounts, name, @readers_of(name)) }
   claim result.accounts.size == @topics.entry_list().sum(entry => entry.value.readers.size)
   claim terminates
 
@@ -284,6 +292,9 @@ pub fn Broker.report(self) -> Report {
   for at in 0..@topics.size {
     invariant accounts.sum(account => account.charge)
       == entries[..at].sum(entry => entry.value.used_pages()) * parts_per_page
+    invariant every entry in entries[..at] {
+      has_accounts_for(accounts, entry.key, entry.value.readers)
+    }
 
     accounts.append(accounts_of(@topics.key_at(at), @topics.value_at(at)))
   }
@@ -298,7 +309,7 @@ pub fn Broker.report(self) -> Report {
 }
 
 fn accounts_of(name: Str, entry: Topic) -> List<Account> {
-  claim result.size == entry.readers.size
+  claim result.size == entry.readers.size and has_accounts_for(result, name, entry.readers)
   claim every account in result { account.topic == name and account.is_among(entry.readers) }
   claim result.sum(account => account.charge) == entry.used_pages() * parts_per_page
   claim every account in result { account.charge <= account.reader.allowance * parts_per_page }
