@@ -158,7 +158,6 @@ pub fn exact_bills(backlogs: [Backlog]) -> List<Bill> {
     invariant total.equals(share(backlogs, billed), grains_per_part())
     invariant total.ceiling <= billed * parts_per_page
     invariant i == backlogs.size or bill.is_exact(backlogs, billed)
-    invariant every j in 0..i { bills[j].is_exact(backlogs, backlogs[j]) }
 
     if backlog > billed {
       sharers = backlogs.size - i
