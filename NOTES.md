@@ -9,7 +9,8 @@
   "whole backlog". So a flood, or one message that's larger than a reader's allowance, can cost that
   reader its backlog or its connection.
 - **Who is a client?** The spec has no sign-in, so anyone who can connect may publish, subscribe and
-  see everyone's charges.
+  see everyone's charges. One client on the broker's machine, or two on others, can also reserve the
+  whole pool and keep it, and then nobody else can subscribe.
 
 ## Rules that must always hold
 1. The charges add up exactly to the pages in use.
@@ -21,8 +22,9 @@
    my connection.
 6. I get my messages whole, once and in order, and I'm told how many I lost.
 7. A message is stored once, and its cost is divided equally among those who have yet to read it.
-8. If I can afford my backlog alone, and the broker has received my `next` and can write to me, no
-   publish takes me past my allowance before that `next` is answered.
+8. If I'm waiting in `next` and could afford my backlog alone, I get my oldest message before a later
+   one can take me past my allowance. So it goes for each `next` that I've sent straight after, for
+   as long as my socket takes the replies.
 
 ## Other rules
 - A message that's published to a topic with no readers isn't kept.
@@ -33,6 +35,8 @@
 - A message counts as read when `next` takes it. It isn't sent again if the connection then fails.
 - A reader that relies on sharing can lose more by its own `next`: the read raises the others' shares,
   and if they have to let go, its own share rises too. It still gets the message that it asked for.
+- If memory or file descriptors are short, the broker takes fewer connections than `--max-clients`,
+  and logs how many.
 - A loss ends a `next` that's waiting, with `none lost=N`.
 - A reader may be silent between commands, or leave its replies unread, for as long as it likes. Any
   other connection is closed after a minute of either, and so is any that stalls that long in a

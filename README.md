@@ -66,10 +66,11 @@ Among more, `stats` rounds each share up or down to one of those, and the total 
 Whether a reader can pay is always decided by its exact share.
 
 ## Memory outside the pool
-There are 16 spare pages, which hold a new message while its readers are billed. Each connection
-also has buffers for one command and one reply, for which the broker allows 256 KiB, and 256 bytes
-for each of `--max-clients`, since `stats` has a line for every reader. That's 512 KiB by default, or
-512 MiB for all of the connections, and it won't start without the memory for that.
+Keeping track of the pages takes about 8% more than the pool's size, and there are 16 spare pages,
+which hold a new message while its readers are billed. Each connection also has buffers for one
+command and one reply, for which the broker allows 256 KiB, and 256 bytes for each of
+`--max-clients`, since `stats` has a line for every reader. That's 512 KiB by default, or 512 MiB for
+all of the connections, and it won't start without the memory for that.
 
 With the defaults it starts within 16 MiB of the pool's size, at 72 MiB. The most that has
 been measured is 277 MiB, with 1000 readers blocked on `stats` replies that they didn't read.
@@ -105,8 +106,8 @@ These are proved of the broker's state, for any run of subscribes, publishes, re
 Apart from the last two, the proofs stop at `Broker`, in broker.stet. They rely on the claims of
 Stet's own libraries. These are only tested:
 - **The connections.** Reading commands, passing them to the broker, the text of replies, waiting,
-  waking an evicted reader, timeouts, shutdown and clients that act at once are tested on a
-  simulated network. Telling a local address from a remote one has unit tests.
+  waking an evicted reader, timeouts, slow readers, shutdown and clients that act at once are tested
+  on a simulated network. Telling a local address from a remote one has unit tests.
 - **Memory outside the pool.** test/memory.stet checks the built broker against the bounds above,
   with the pool full and every reader blocked. It's skipped on a machine without /proc.
 - **Bursts.** test/bursts.stet checks that readers who have asked ahead lose nothing.
@@ -117,7 +118,10 @@ proved rules again, with enough readers to round the shares.
 
 How long an operation takes is neither proved nor tested, and every client waits while one runs. It's
 one pass over the topic's readers for each round of losses. The slowest that has been measured is a
-chain in which each disconnection causes the next: about 30 ms for 1000 readers, and 200 ms for 4090.
+chain in which each disconnection causes the next: about 30 ms for 1000 readers, and 250 ms for 4090.
+Each `next` is such a pass, so one message takes about as long as that to reach that many readers.
+Nothing limits a client's pace either: 1000 readers that ask for `stats` at once delay the rest by
+about 400 ms.
 
 ## The code
 | In src/ | |
