@@ -1,16 +1,7 @@
 # Notes
 
 ## Open questions about the spec
-- **Who reads a message?** The spec doesn't say. Here a message goes to the readers of its topic,
-  and a connection reads one topic, so a flood on one topic can't push out another's messages. A
-  client that wants two topics opens two connections, each with its own allowance.
-- **May a publisher overrun a reader?** Here it may, unless the reader has already asked for its
-  messages (rule 8). Publishers never wait for a client, and a new message counts toward a reader's
-  "whole backlog". So a flood, or one message that's larger than a reader's allowance, can cost that
-  reader its backlog or its connection.
-- **Who is a client?** The spec has no sign-in, so anyone who can connect may publish, subscribe and
-  see everyone's charges. One client on the broker's machine, or two on others, can also reserve the
-  whole pool and keep it, and then nobody else can subscribe.
+None.
 
 ## Rules that must always hold
 1. The charges add up exactly to the pages in use.
@@ -25,8 +16,20 @@
 8. If I'm waiting in `next` and could afford my backlog alone, I get my oldest message before a later
    one can take me past my allowance. So it goes for each `next` that I've sent straight after, for
    as long as my socket takes the replies.
+9. A message that goes in with `short=0` sets off no loss. If all of my topic's messages went in that
+   way, I never lose one or am disconnected for not paying, however slow I am and whatever other
+   readers do.
+10. An offer that's waiting, refused or withdrawn takes no page, changes no charge and reaches no
+    reader. The broker keeps to its stated memory bounds however many are waiting.
+11. An offer is never left waiting once it can go in or its time is up, and it goes in at most once.
 
 ## Other rules
+- A client is one connection, reads one topic and doesn't sign in. So anyone who can connect may
+  publish, subscribe and see everyone's charges.
+- Allowances go to whoever asks first, even if that leaves none for anyone else.
+- `publish` may overrun a reader, even with one large message, unless the reader has already asked
+  for its messages (rule 8). It never waits for a client.
+- There's no limit on a client's pace, or on delay.
 - A message that's published to a topic with no readers isn't kept.
 - An allowance is reserved in full, even while it's unused. It goes back to the pool when its
   connection ends, or at once when its reader is disconnected for not paying.
@@ -42,5 +45,24 @@
   other connection is closed after a minute of either, and so is any that stalls that long in a
   command.
 - A reader that's disconnected for not paying has a minute to take its last replies and its `bye`.
-- A client that closes its sending side while `next` is waiting is taken to have left.
+- A client that closes its sending side while `next` is waiting has left.
 - If a message isn't followed by a line ending, it isn't published, and the reply is `bye too-long`.
+
+## Other rules, for offers
+- A reader is *short* if its whole backlog plus the offered message, in whole pages and with no
+  sharing counted, exceeds its allowance. An offer goes in as soon as no reader of its topic is short,
+  and a topic's offers go in in order of arrival.
+- An offer waits up to MS from when it was read whole, and is then refused or forced, whatever is
+  ahead of it. It holds up only its connection's later commands and its topic's later offers.
+- A reader that's short when a forced message goes in is *lagging*, until a `next` of its own leaves
+  or finds its backlog empty. Only a `refuse` offer waits for a lagging reader.
+- A short reader can't make room if the message exceeds its whole allowance, or if it sent the offer.
+  A `refuse` offer is then refused at once, and a `force` offer waits only for the others.
+- Rule 8 holds for a forced message as for a `publish`, even if the reader is lagging. So it waits for
+  the broker to answer that reader, but never for a client.
+- An offer joins its topic's queue after any publishes that are waiting under rule 8, so a stream of
+  offers can't keep them waiting. Its time runs meanwhile.
+- An offer is withdrawn by a shutdown, or when its sender is disconnected for not paying. Once a
+  shutdown has begun, no offer goes in, even one that has room.
+- Closing the sending side doesn't withdraw an offer. A reset ends the connection within half a
+  second, which withdraws its offer if that's still waiting.
