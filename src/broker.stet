@@ -2,7 +2,7 @@
 import ./billing { Parts, parts_per_page }
 import ./fairness { Inbox, after_leave, after_publish, after_read, is_settled }
 import ./message_lists { total_pages }
-import ./pages { Message, Pool, max_message_pages, pages_for }
+import ./pages { Message, MessagePages, Pool, max_message_pages, pages_for }
 import ./topic {
   Allowance, Delivery, Origin, Policy, Reader, ReaderId, Topic, has_id, is_delivered,
   is_treated_fairly, max_pool_pages, total_allowance,
@@ -35,6 +35,9 @@ spec fn has_accounts_for(accounts: [Account], name: Str, readers: [Reader]) -> B
 
 // The pool and everyone's charges, at one moment.
 pub data Report { pool_pages: Pages, granted_pages: Int, used_pages: Int, accounts: List<Account> }
+
+// How many readers a message went to, and how many of them were short of room for it.
+pub data Receipt { readers: Size, short: Size }
 
 pub type Broker {
   pool_pages: Pages,
@@ -244,6 +247,17 @@ pub fn Broker.publish(edit self, name: Str, message: Message) -> Size {
   reader_count
 }
 
+pub fn Broker.short_count(self, name: Str, pages: MessagePages) -> Size {
+  @topics.get(name)?.readers.count(reader => reader.is_short(pages)) else 0
+}
+
+// Publishes an offered message. The readers that are short of room for it become lagging.
+pub fn Broker.admit(edit self, name: Str, message: Message) -> Receipt {
+  short = @short_count(name, pages_for(message))
+  if edit @topics.get(name) is some(entry) { entry.mark_lagging(pages_for(message)) }
+  Receipt { readers: @publish(name, message), short }
+}
+
 // Returns none if the reader has been disconnected.
 pub fn Broker.next(edit self, name: Str, id: ReaderId) -> Delivery? {
   spec before = (old self).inboxes_on(name)
@@ -267,6 +281,7 @@ pub fn Broker.next(edit self, name: Str, id: ReaderId) -> Delivery? {
   proof fairness.empty_topic_is_settled()
   edit entry = @topics.get(name) else return none
   delivery = entry.next(edit @pool, id)
+  entry.catch_up(id)
   if entry.readers.is_empty() { _ = @topics.swap_remove(name) }
   delivery
 }

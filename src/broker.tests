@@ -13,7 +13,12 @@ type Body = empty | short | full_page | just_over_a_page | three_pages
 type SmallAllowance = Int where 1 <= it <= 6
 
 // A step names a reader by its position among all that ever subscribed, counted from the newest.
-type Step = subscribe(Name, SmallAllowance, Policy) | publish(Name, Body) | next(u8) | leave(u8)
+type Step =
+  | subscribe(Name, SmallAllowance, Policy)
+  | publish(Name, Body)
+  | admit(Name, Body)
+  | next(u8)
+  | leave(u8)
 
 table size_and_pages(body: Body) -> (Int, Int) {
   :empty            => (0, 1)
@@ -32,6 +37,7 @@ data Member {
   unread: List<Int> = [],  // positions in `sent`
   lost: Int = 0,
   is_connected: Bool = true,
+  is_lagging: Bool = false,
 }
 
 // A member's id is its position plus one.
@@ -43,6 +49,16 @@ fn Model.charge(self, member: Member) -> i128 {
   var total: i128 = 0
   for message in member.unread { total += @sent[message].pages * unit / @holders(message) }
   total
+}
+
+fn Model.backlog(self, member: Member) -> Int { member.unread.sum(message => @sent[message].pages) }
+
+// The positions of the topic's readers whose whole backlog and the message exceed their allowance.
+fn Model.short_readers(self, name: Name, sent: Sent) -> List<Int> {
+  List.filled_by(@members.size, at => at).filter(at => {
+    member = @members[at]
+    member.is_connected and member.name == name and @backlog(member) + sent.pages > member.allowance
+  })
 }
 
 fn Model.granted(self) -> Int {
@@ -70,6 +86,40 @@ fn Model.settle(edit self) {
   }
 }
 
+fn numbered_message(body: Body, number: Int) -> Sent {
+  (size, pages) = size_and_pages(body)
+  Sent { bytes: List.filled_by(size, at => u8((at + number) % 251)), pages }
+}
+
+fn Model.publish(edit self, name: Name, sent: Sent) -> Size {
+  var reader_count = 0
+  for edit member in @members {
+    if not member.is_connected or member.name != name { continue }
+    member.unread.push(@sent.size)
+    reader_count += 1
+  }
+
+  @sent.push(sent)
+  @settle()
+  reader_count
+}
+
+fn Model.admit(edit self, name: Name, sent: Sent) -> Receipt {
+  short = @short_readers(name, sent)
+  for at in short { @members[at].is_lagging = true }
+  Receipt { readers: @publish(name, sent), short: short.size }
+}
+
+fn Model.next(edit self, at: Int) -> Delivery? {
+  edit member = @members[at]
+  if not member.is_connected { return none }
+  lost = replace(edit member.lost, 0)
+  oldest: Int? = if member.unread.is_empty() { none } else { member.unread.remove(0) }
+  @settle()
+  if @members[at].unread.is_empty() { @members[at].is_lagging = false }
+  Delivery { message: oldest.map(number => @sent[number].bytes), lost }
+}
+
 fn Model.position(self, from_newest: u8) -> Int? {
   if @members.is_empty() { return none }
   @members.size - 1 - Int(from_newest) % @members.size
@@ -90,32 +140,16 @@ fn take_step(edit broker: Broker, edit model: Model, step: Step) {
       }
     }
     :publish(name, body) => {
-      (size, page_count) = size_and_pages(body)
-      number = model.sent.size
-      bytes = List.filled_by(size, at => u8((at + number) % 251))
-      var reader_count = 0
-      for edit member in model.members {
-        if not member.is_connected or member.name != name { continue }
-        member.unread.push(number)
-        reader_count += 1
-      }
-
-      expect broker.publish(name.name, bytes) == reader_count
-      model.sent.push(Sent { bytes, pages: page_count })
+      sent = numbered_message(body, model.sent.size)
+      expect broker.publish(name.name, sent.bytes) == model.publish(name, sent)
+    }
+    :admit(name, body) => {
+      sent = numbered_message(body, model.sent.size)
+      expect broker.admit(name.name, sent.bytes) == model.admit(name, sent)
     }
     :next(from_newest) => {
       at = model.position(from_newest) else return
-      edit member = model.members[at]
-      delivery = broker.next(member.name.name, at + 1)
-      expect (delivery is not none) == member.is_connected
-      if delivery is some(Delivery { message, lost }) {
-        expect lost == replace(edit member.lost, 0)
-        if member.unread.is_empty() {
-          expect message is none
-        } else {
-          expect message == model.sent[member.unread.remove(0)].bytes
-        }
-      }
+      expect broker.next(model.members[at].name.name, at + 1) == model.next(at)
     }
     :leave(from_newest) => {
       at = model.position(from_newest) else return
@@ -135,7 +169,8 @@ fn expect_agreement(broker: Broker, model: Model) {
   for account in report.accounts {
     member = model.members[account.reader.id - 1]
     expect member.is_connected and account.topic == member.name.name
-    expect account.reader.backlog == member.unread.sum(message => model.sent[message].pages)
+    expect account.reader.backlog == model.backlog(member)
+    expect account.reader.is_lagging == member.is_lagging
     expect account.reader.lost == member.lost
 
     // So a share that's a whole number of parts, as all are in the small pool, is charged exactly.
@@ -160,12 +195,13 @@ test "the broker agrees with a plain model" (steps: List<Step>) {
 // Generated steps seldom fill the pool, so these are weighted toward many readers who fall behind.
 fn crowded_step(edit rng: random.Rng) -> Step {
   name: Name = if rng.below(8) == 0 { :sport } else { :news }
-  match rng.below(20) {
+  match rng.below(22) {
     0..=3 => :subscribe(name, 1 + rng.below(3), Policy.all[rng.below(2)])
     4..=7 => :publish(name, :short)
     8..=10 => :publish(name, Body.all[rng.below(5)])
     11..=17 => :next(u8(rng.below(8)))
-    else => :leave(u8(rng.below(40)))
+    18..=19 => :leave(u8(rng.below(40)))
+    else => :admit(name, Body.all[rng.below(5)])
   }
 }
 

@@ -58,7 +58,8 @@ pub fn stats_reply(report: Report) -> Text {
     reader = account.reader
     text.add("reader {reader.id} topic={account.topic} policy={reader.policy.name}")
     text.add(" allowance={reader.allowance} backlog={reader.backlog}")
-    text.add(" charge={in_pages(account.charge)}\n")
+    text.add(" charge={in_pages(account.charge)}")
+    text.add(if reader.is_lagging { " lagging\n" } else { "\n" })
   }
 
   text

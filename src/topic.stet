@@ -4,7 +4,7 @@ import ./fairness {
   Inbox, after_leave, after_publish, after_read, is_settled, loses_only_what_it_must,
 }
 import ./message_lists { is_whole, newest, total_pages }
-import ./pages { Log, Message, Pool, pages_for }
+import ./pages { Log, Message, MessagePages, Pool, pages_for }
 import ./shares { can_pay, is_ascending }
 
 part proofs/topic
@@ -26,8 +26,12 @@ pub data Reader {
   allowance: Allowance,
   policy: Policy,
   backlog: Backlog = 0,
-  lost: Int = 0,  // how many messages it has lost since it last asked for one
+  lost: Int = 0,             // how many messages it has lost since it last asked for one
+  is_lagging: Bool = false,  // whether a message was forced on it since it last caught up
 }
+
+// Whether the reader couldn't pay alone for its backlog and a new message.
+pub fn Reader.is_short(self, pages: MessagePages) -> Bool { @backlog + pages > @allowance }
 
 // A reader's next message, if it has one, and how many it lost just before that.
 pub data Delivery { message: List<u8>?, lost: Int }
@@ -199,6 +203,21 @@ pub fn Topic.publish(edit self, edit pool: Pool, message: Message) {
   for edit reader in @readers { reader.backlog += pages_for(message) }
   prove inboxes_of(@readers, @log.messages) == after_publish((old self).inboxes(), message)
   settle(edit @readers, edit @log, edit pool)
+}
+
+// Marks each reader that's short of room for a message.
+pub fn Topic.mark_lagging(edit self, pages: MessagePages) {
+  for edit reader in @readers {
+    if reader.is_short(pages) { reader.is_lagging = true }
+  }
+}
+
+// Ends a reader's lagging, if its backlog is empty.
+pub fn Topic.catch_up(edit self, id: ReaderId) {
+  for edit reader in @readers {
+    if reader.backlog > 0 { break }  // The empty backlogs come first.
+    if reader.id == id { reader.is_lagging = false }
+  }
 }
 
 // Hands a reader its oldest message, which it then stops paying for. Returns none if the reader has
