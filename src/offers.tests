@@ -1,0 +1,62 @@
+const now = MonotonicTime.distant_past() + 1h
+
+fn reader_with(id: ReaderId, allowance: topic.Allowance, backlog: u8) -> Reader {
+  Reader { id, origin: :this_machine, allowance, policy: :drop, backlog }
+}
+
+fn offer_of(pages: u8, fallback: Fallback, wait: Duration = 1s) -> Offer {
+  require pages <= 16
+
+  Offer { id: 0, message: List.filled(Int(pages) * 4096, u8(0)), fallback, deadline: now + wait }
+}
+
+fn sent_by(id: ReaderId, offer: Offer) -> Offer {
+  Offer { ..offer, sender: Sender { topic: "news", id } }
+}
+
+fn goes_in(at: Size) -> Decision { Decision { at, goes_in: true } }
+
+fn is_refused(at: Size) -> Decision { Decision { at, goes_in: false } }
+
+test "an offer goes in just if every reader has room, even with no time to wait" {
+  fallback = each(Fallback.all)
+  readers = [reader_with(1, 3, 1), reader_with(2, 9, 7)]
+  expect decide([offer_of(2, fallback, each(0s, 1s))], readers, now) == goes_in(0)
+  expect decide([offer_of(3, fallback)], readers, now) is none
+  expect decide([offer_of(16, fallback)], [], now) == goes_in(0)
+}
+
+test "a small offer passes a large one only when it's forced" {
+  readers = [reader_with(1, 2, 1)]
+  large = offer_of(2, each(Fallback.all))
+  expect decide([large, offer_of(1, each(Fallback.all))], readers, now) is none
+  expect decide([large, offer_of(1, :refuse, 0s)], readers, now) == is_refused(1)
+  expect decide([large, offer_of(1, :force, 0s)], readers, now) == goes_in(1)
+}
+
+test "offers whose time has run out keep their order" {
+  queue = [offer_of(1, :force, 2s), offer_of(1, :force, 1s)]
+  expect decide(queue, [reader_with(1, 1, 1)], now + 2s) == goes_in(0)
+}
+
+test "only a refuse offer waits for a lagging reader" {
+  lagging = Reader { ..reader_with(1, 1, 1), is_lagging: true }
+  expect decide([offer_of(1, :refuse)], [lagging], now) is none
+  expect decide([offer_of(1, :force)], [lagging], now) == goes_in(0)
+  expect decide([offer_of(1, :force)], [lagging, reader_with(2, 1, 1)], now) is none
+}
+
+test "no offer waits for a reader that can't make room" {
+  (hopeless, sender) = each((reader_with(1, 1, 0), 3), (reader_with(1, 9, 8), 1))
+  slow = reader_with(2, 2, 2)
+  refuse = sent_by(sender, offer_of(2, :refuse))
+  force = sent_by(sender, offer_of(2, :force))
+  expect decide([offer_of(1, :refuse), refuse], [slow, hopeless], now) == is_refused(1)
+  expect decide([force], [slow, hopeless], now) is none
+  expect decide([force], [hopeless], now) == goes_in(0)
+}
+
+test "a sender that has room itself waits for the others" {
+  readers = [reader_with(1, 2, 1), reader_with(2, 1, 1)]
+  expect decide([sent_by(1, offer_of(1, :refuse))], readers, now) is none
+}
