@@ -129,8 +129,8 @@ pub fn Broker.reader(self, name: Str, id: ReaderId) -> read Reader? {
   (try @topics.get(name)).readers.first_where(reader => reader.id == id)
 }
 
-pub fn Broker.has_reader_where(self, name: Str, test: fn(Reader) -> Bool) -> Bool {
-  @topics.get(name) is some(entry) and entry.readers.any(test)
+pub fn Broker.readers(self, name: Str) -> [Reader] {
+  if @topics.get(name) is some(entry) { entry.readers } else { [] }
 }
 
 fn Broker.granted_pages(self) -> Int {
@@ -248,7 +248,7 @@ pub fn Broker.publish(edit self, name: Str, message: Message) -> Size {
 }
 
 pub fn Broker.short_count(self, name: Str, pages: MessagePages) -> Size {
-  @topics.get(name)?.readers.count(reader => reader.is_short(pages)) else 0
+  @readers(name).count(reader => reader.is_short(pages))
 }
 
 // Publishes an offered message. The readers that are short of room for it become lagging.

@@ -1,13 +1,16 @@
 // Shares the broker among the connections, and wakes the ones that a change affects.
 import semaphore { Semaphore }
 import tasks
-import ./broker { Broker, Refusal, Report }
+import server/listener
+import ./broker { Broker, Receipt, Refusal, Report }
+import ./offers { Decision, Fallback, Offer, OfferId, Sender }
 import ./pages { Message, MessagePages, pages_for }
-import ./topic { Allowance, Delivery, Origin, Policy, ReaderId }
+import ./topic { Allowance, Delivery, Origin, Policy, Reader, ReaderId }
 
 const published = tasks.Notify.new()
 const evicted = tasks.Notify.new()
 const answered = tasks.Notify.new()
+const offer_changed = tasks.Notify.new()
 
 // Woken when the topic gets a message.
 pub fn on_message(name: Str) -> tasks.Notify { published.derive_from_text(name) }
@@ -17,6 +20,9 @@ pub fn on_eviction(name: Str) -> tasks.Notify { evicted.derive_from_text(name) }
 
 // Woken when one of the topic's readers has had its `next` answered, or has left.
 fn on_answer(name: Str) -> tasks.Notify { answered.derive_from_text(name) }
+
+// Woken when the offer is settled or held back.
+fn on_offer(id: OfferId) -> tasks.Notify { offer_changed.derive(id) }
 
 // The broker is edited in place, since a draft of it would be a second copy of the messages.
 pub shared port Hub = SharedBroker {
@@ -30,13 +36,31 @@ pub shared port Hub = SharedBroker {
   report,
   is_evicted,
   has_news,
+  offer,
+  settle_offers,
+  is_held_back,
+  outcome,
+  withdraw,
 }
 
 pub type SharedBroker {
   broker: Broker,
-  asking: Set<ReaderId> = Set(),        // the readers with a `next` that has yet to be answered
+  asking: Set<ReaderId> = Set(),  // the readers with a `next` that has yet to be answered
   lines: Map<Text, Semaphore> = Map(),  // each topic's publishers, while it has any
+  queues: Map<Text, Queue> = Map(),  // each topic's waiting offers, while it has any
+  shortened: List<Text> = [],  // the topics whose queues have lost an offer to an eviction
+  outcomes: Map<OfferId, Outcome> = Map(),  // each is kept until its ticket is dropped
+  last_offer_id: OfferId = 0,
 }
+
+// A queue is held back while a message that's due to be forced would overrun a reader that's
+// asking.
+type Queue { offers: List<Offer> = [], is_held_back: Bool = false }
+
+pub type Outcome = admitted(Receipt) | refused(short: Size) | sender_evicted
+
+// However a connection ends, its Ticket is dropped, which withdraws an offer that's still waiting.
+pub unique type Ticket { topic: Text, id: OfferId } cleanup Hub.withdraw(topic, id)
 
 pub fn SharedBroker.new(take broker: Broker) -> SharedBroker { SharedBroker { broker } }
 
@@ -62,14 +86,17 @@ fn SharedBroker.subscribe(
   allowance: Allowance,
   policy: Policy,
 ) -> ReaderId fails Refusal {
-  @broker.subscribe(name, origin, allowance, policy)
+  id = @broker.subscribe(name, origin, allowance, policy)
+  @settle_offers(name)
+  id
 }
 
 fn SharedBroker.leave(edit self, name: Str, id: ReaderId) {
   others = @broker.reader_count(name) - 1
   @broker.leave(name, id)
   @stop_asking(name, id)
-  @wake_evicted(name, others)
+  @handle_evictions(name, others)
+  @settle_offers(name)
 }
 
 fn SharedBroker.line_up(edit self, name: Str, request: semaphore.Request) -> semaphore.Response {
@@ -79,19 +106,22 @@ fn SharedBroker.line_up(edit self, name: Str, request: semaphore.Request) -> sem
   response
 }
 
-// Whether a message would take a reader past its allowance while it's asking for an earlier one.
 fn SharedBroker.would_overrun(self, name: Str, pages: MessagePages) -> Bool {
-  @broker.has_reader_where(
-    name,
-    reader => 0 < reader.backlog <= reader.allowance < reader.backlog + pages
-      and @asking.has(reader.id),
-  )
+  overruns(@broker.readers(name), @asking, pages)
+}
+
+// Whether a message would take a reader past its allowance while it's asking for an earlier one.
+fn overruns(readers: [Reader], asking: Set<ReaderId>, pages: MessagePages) -> Bool {
+  readers.any(reader => {
+    0 < reader.backlog <= reader.allowance and reader.is_short(pages) and asking.has(reader.id)
+  })
 }
 
 fn SharedBroker.publish(edit self, name: Str, message: Message) -> Size {
   reader_count = @broker.publish(name, message)
   on_message(name).wake_all()
-  @wake_evicted(name, reader_count)
+  @handle_evictions(name, reader_count)
+  @settle_offers(name)
   reader_count
 }
 
@@ -102,8 +132,11 @@ fn SharedBroker.ask(edit self, id: ReaderId) { @asking.add(id) }
 fn SharedBroker.next(edit self, name: Str, id: ReaderId) -> Delivery? {
   reader_count = @broker.reader_count(name)
   delivery = @broker.next(name, id)
+  @handle_evictions(name, reader_count)
+
+  // The reader still counts as asking here, since it may have sent another `next` after this one.
+  @settle_offers(name)
   @stop_asking(name, id)
-  @wake_evicted(name, reader_count)
   delivery
 }
 
@@ -124,6 +157,106 @@ fn SharedBroker.stop_asking(edit self, name: Str, id: ReaderId) {
   on_answer(name).wake_all()
 }
 
-fn SharedBroker.wake_evicted(self, name: Str, expected_readers: Int) {
-  if @broker.reader_count(name) < expected_readers { on_eviction(name).wake_all() }
+// Tells the readers that a change has disconnected, and withdraws their offers to any topic.
+fn SharedBroker.handle_evictions(edit self, name: Str, expected_readers: Int) {
+  if @broker.reader_count(name) >= expected_readers { return }
+  on_eviction(name).wake_all()
+
+  left = Set.of(@broker.readers(name).map(reader => reader.id))
+  var orphans = List<(Text, OfferId)>()
+  for target, queue in @queues {
+    for offer in queue.offers {
+      if offer.sender is some(sender) and sender.topic == name and not left.has(sender.id) {
+        orphans.push((target, offer.id))
+      }
+    }
+  }
+
+  for (target, id) in take orphans {
+    _ = @take_offer(target, id)
+    @announce(id, :sender_evicted)
+    @shortened.push(target)
+  }
+}
+
+// The message waits here, outside the pool, so that it can go in within the change that makes room.
+fn SharedBroker.offer(
+  edit self,
+  name: Str,
+  take message: Message,
+  fallback: Fallback,
+  deadline: MonotonicTime,
+  take sender: Sender?,
+) -> Ticket {
+  @last_offer_id += 1
+  id = @last_offer_id
+  if sender is some(reader) and @is_evicted(reader.topic, reader.id) {
+    @announce(id, :sender_evicted)
+  } else {
+    @queues.get_or_insert(name, Queue {}).offers
+      .push(Offer { id, message, fallback, deadline, sender })
+    @settle_offers(name)
+  }
+
+  Ticket { topic: name, id }
+}
+
+fn SharedBroker.outcome(self, id: OfferId) -> Outcome? { @outcomes.get(id) }
+
+fn SharedBroker.is_held_back(self, name: Str) -> Bool { @queues.get(name)?.is_held_back else false }
+
+fn SharedBroker.withdraw(edit self, name: Str, id: OfferId) {
+  @outcomes.swap_remove(id)
+  if @take_offer(name, id) is not none { @settle_offers(name) }
+}
+
+// Every change ends here, so that no offer is left waiting that needn't be.
+fn SharedBroker.settle_offers(edit self, name: Str) {
+  while @settle_one(name) {}
+  while @shortened.pop() is some(other) {
+    while @settle_one(other) {}
+  }
+}
+
+// Returns false if there's no offer to settle yet.
+fn SharedBroker.settle_one(edit self, name: Str) -> Bool {
+  edit queue = @queues.get(name) else return false
+  queue.is_held_back = false
+
+  // A shutdown dismisses the readers, which mustn't be taken for room.
+  if listener.is_draining() { return false }
+  Decision { at, goes_in } =
+    offers.decide(queue.offers, @broker.readers(name), Clock.monotonic()) else return false
+  id = queue.offers[at].id
+  pages = pages_for(queue.offers[at].message)
+  if goes_in and overruns(@broker.readers(name), @asking, pages) {
+    queue.is_held_back = true
+    on_offer(id).wake_all()
+    return false
+  }
+
+  offer = @take_offer(name, id) else panic("the offer is in its queue")
+  if goes_in {
+    receipt = @broker.admit(name, offer.message)
+    @announce(id, :admitted(receipt))
+    on_message(name).wake_all()
+    @handle_evictions(name, receipt.readers)
+  } else {
+    @announce(id, :refused(@broker.short_count(name, pages)))
+  }
+
+  true
+}
+
+fn SharedBroker.take_offer(edit self, name: Str, id: OfferId) -> Offer? {
+  edit queue = try @queues.get(name)
+  offer = queue.offers.remove(try queue.offers.find_where(each => each.id == id))
+  queue.offers.shrink_to_fit()  // A queue mustn't keep the room for a crowd that has gone.
+  if queue.offers.is_empty() { _ = @queues.swap_remove(name) }
+  offer
+}
+
+fn SharedBroker.announce(edit self, id: OfferId, outcome: Outcome) {
+  @outcomes[id] = outcome
+  on_offer(id).wake_all()
 }

@@ -1,0 +1,200 @@
+// Compares the hub's offers with a model that's written from the rules in NOTES.md. After every
+// step the model tries each waiting offer on each reader.
+import random
+import sim
+import ./model { Body, Member, Model, Name, Sent, expect_agreement, numbered_message }
+
+const pool = 60
+
+type SmallAllowance = Int where 1 <= it <= 5
+type Seconds = Int where 0 <= it <= 3
+
+// A step names a reader or an offer by its position, counted from the newest.
+type Step =
+  | subscribe(Name, SmallAllowance, Policy)
+  | publish(Name, Body)
+  | offer(Name, Body, Fallback, Seconds, sender: u8?)
+  | next(u8)
+  | leave(u8)
+  | withdraw(u8)
+  | wait_a_second
+
+// `sender` is a position among the members.
+data Offered { id: OfferId, name: Name, sent: Sent, fallback: Fallback, ends: Int, sender: Int? }
+
+type Desk {
+  model: Model = Model { pool },
+  waiting: List<Offered> = [],
+  outcomes: Map<OfferId, Outcome> = Map(),
+  now: Int = 0,
+}
+
+fn Desk.cannot_make_room(self, offered: Offered, at: Int) -> Bool {
+  offered.sent.pages > @model.members[at].allowance or offered.sender == at
+}
+
+fn Desk.is_in_vain(self, offered: Offered) -> Bool {
+  offered.fallback is :refuse
+    and @model.short_readers(offered.name, offered.sent).any(at => @cannot_make_room(offered, at))
+}
+
+fn Desk.can_go_in(self, offered: Offered) -> Bool {
+  if @waiting.any(other => other.name == offered.name and other.id < offered.id) { return false }
+  @model.short_readers(offered.name, offered.sent).all(at => {
+    offered.fallback is :force and (@model.members[at].is_lagging or @cannot_make_room(offered, at))
+  })
+}
+
+fn Desk.finish(edit self, offered: Offered, outcome: Outcome) {
+  @waiting.retain(other => other.id != offered.id)
+  @outcomes[offered.id] = outcome
+}
+
+fn Desk.settle_one(edit self, name: Name) -> Bool {
+  for offered in copy @waiting {
+    if offered.sender is some(at) and not @model.members[at].is_connected {
+      @finish(offered, :sender_evicted)
+    }
+  }
+
+  queue = @waiting.filter(offered => offered.name == name)
+  due = queue.first_where(offered => @is_in_vain(offered))
+    else queue.first_where(offered => @can_go_in(offered) or offered.ends <= @now)
+    else return false
+  outcome: Outcome = if due.fallback is :force or @can_go_in(due) {
+    :admitted(@model.admit(name, due.sent))
+  } else {
+    :refused(@model.short_readers(name, due.sent).size)
+  }
+
+  @finish(due, outcome)
+  true
+}
+
+// A change on one topic can reach the other, by disconnecting a reader that has an offer there.
+fn Desk.settle(edit self, first: Name) {
+  while @settle_one(first) {}
+  while Name.all.first_where(name => (copy self).can_settle(name)) is some(name) {
+    while @settle_one(name) {}
+  }
+}
+
+fn Desk.can_settle(take self, name: Name) -> Bool { @settle_one(name) }
+
+// A connection does nothing else while its offer waits.
+fn Desk.free_member(self, from_newest: u8) -> Int? {
+  at = try @model.position(from_newest)
+  if @waiting.any(offered => offered.sender == at) { none } else { at }
+}
+
+// Returns the topic that the step changed.
+fn take_step(edit desk: Desk, edit tickets: List<Ticket>, step: Step, number: Int) -> Name? {
+  match step {
+    :subscribe(name, allowance, policy) => {
+      if desk.model.granted() + allowance > pool { return none }
+      desk.model.members.push(Member { name, allowance, policy })
+      expect Hub.subscribe(name.name, :this_machine, allowance, policy) == desk.model.members.size
+      name
+    }
+    :publish(name, body) => {
+      sent = numbered_message(body, number)
+      expect Hub.publish(name.name, sent.bytes) == desk.model.publish(name, sent)
+      name
+    }
+    :offer(name, body, fallback, seconds, from_newest) => {
+      sent = numbered_message(body, number)
+      at = if from_newest is some(count) { desk.free_member(count) } else { none }
+      sender = at.map(index => Sender { topic: desk.model.members[index].name.name, id: index + 1 })
+      deadline = Clock.monotonic() + 1s * seconds
+      ticket = Hub.offer(name.name, sent.bytes, fallback, deadline, sender)
+      ends = desk.now + seconds
+      desk.waiting.push(Offered { id: ticket.id, name, sent, fallback, ends, sender: at })
+      tickets.push(ticket)
+      name
+    }
+    :next(from_newest) => {
+      at = try desk.free_member(from_newest)
+      name = desk.model.members[at].name
+      expect Hub.next(name.name, at + 1) == desk.model.next(at)
+      name
+    }
+    :leave(from_newest) => {
+      at = try desk.free_member(from_newest)
+      Hub.leave(desk.model.members[at].name.name, at + 1)
+      desk.model.disconnect(at)
+      desk.model.settle()
+      desk.model.members[at].name
+    }
+    :withdraw(from_newest) => {
+      if tickets.is_empty() { return none }
+      ticket = tickets.remove(tickets.size - 1 - Int(from_newest) % tickets.size)
+      desk.waiting.retain(offered => offered.id != ticket.id)
+      desk.outcomes.swap_remove(ticket.id)
+      Name.from_name(ticket.topic)
+    }
+    :wait_a_second => {
+      _ = tasks.sleep(1s)
+      desk.now += 1
+      for name in Name.all { Hub.settle_offers(name.name) }
+      :news
+    }
+  }
+}
+
+fn compare_with_model(steps: [Step]) {
+  sim.set_max_delay(0ms)
+  var desk = Desk {}, tickets = List<Ticket>()
+  for number, step in steps {
+    if take_step(edit desk, edit tickets, step, number) is some(name) { desk.settle(name) }
+    expect_agreement(Hub.report(), desk.model)
+    for ticket in tickets {
+      expect Hub.outcome(ticket.id) == desk.outcomes.get(ticket.id)
+    }
+  }
+
+  tickets.clear()
+  expect Hub.queues.is_empty() and Hub.outcomes.is_empty()
+}
+
+with Hub = SharedBroker(Broker(pool, 5))
+
+test "offers agree with a plain model" (steps: List<Step>) { compare_with_model(steps) }
+
+// Generated steps seldom leave several offers waiting, so these are weighted toward that.
+fn busy_step(edit rng: random.Rng) -> Step {
+  name: Name = if rng.below(4) == 0 { :sport } else { :news }
+  body: Body = if rng.below(2) == 0 { :short } else { Body.all[rng.below(5)] }
+  sender: u8? = if rng.below(3) == 0 { u8(rng.below(4)) } else { none }
+  match rng.below(30) {
+    0..=1 => :subscribe(name, 1 + rng.below(5), Policy.all[rng.below(2)])
+    2..=3 => :publish(name, body)
+    4..=13 => :offer(name, body, Fallback.all[rng.below(2)], rng.below(4), sender)
+    14..=24 => :next(u8(rng.below(6)))
+    25..=26 => :leave(u8(rng.below(8)))
+    27 => :withdraw(u8(rng.below(4)))
+    else => :wait_a_second
+  }
+}
+
+test "offers agree with the model through long, busy runs" {
+  var rng = random.new(u64(each(0..100)))
+  compare_with_model(List.filled_by(200, _ => busy_step(edit rng)))
+}
+
+test "a message isn't forced on a reader that's asking, nor just as its next is answered" {
+  id = Hub.subscribe("news", :this_machine, 2, :disconnect)
+  for byte in 1..=2 { _ = Hub.publish("news", [u8(byte)]) }
+  Hub.ask(id)
+  ticket = Hub.offer("news", List.filled(4097, u8(3)), :force, Clock.monotonic(), none)
+  expect Hub.is_held_back("news")
+  expect Hub.next("news", id)?.message == [1]
+  expect Hub.is_held_back("news") and Hub.outcome(ticket.id) is none
+  if each(true, false) {
+    Hub.ask(id)
+    expect Hub.next("news", id)?.message == [2]
+    expect Hub.outcome(ticket.id) == :admitted(Receipt { readers: 1, short: 0 })
+  } else {
+    Hub.settle_offers("news")
+    expect Hub.outcome(ticket.id) == :admitted(Receipt { readers: 1, short: 1 })
+  }
+}
