@@ -60,7 +60,8 @@ type Queue { offers: List<Offer> = [], is_held_back: Bool = false }
 pub type Outcome = admitted(Receipt) | refused(short: Size) | sender_evicted
 
 // However a connection ends, its Ticket is dropped, which withdraws an offer that's still waiting.
-pub unique type Ticket { topic: Text, id: OfferId } cleanup Hub.withdraw(topic, id)
+pub unique type Ticket { topic: Text, id: OfferId, deadline: MonotonicTime }
+  cleanup Hub.withdraw(topic, id)
 
 pub fn SharedBroker.new(take broker: Broker) -> SharedBroker { SharedBroker { broker } }
 
@@ -71,12 +72,57 @@ pub fn publish_in_turn(name: Str, message: Message) -> Size fails tasks.CancelRe
     request => Hub.line_up(name, request),
     () => {
       if not on_answer(name).wait_until(() => not Hub.would_overrun(name, pages_for(message))) {
-        fail tasks.cancel_reason() else panic("only a cancel ends a wait with no timeout")
+        fail_canceled()
       }
 
       Hub.publish(name, message)
     },
   )
+}
+
+// An offer joins its queue after the publishers who are in line. Otherwise a stream of offers could
+// take all of the room that they're waiting for.
+pub fn offer_in_turn(
+  name: Str,
+  message: Message,
+  fallback: Fallback,
+  deadline: MonotonicTime,
+  sender: Sender?,
+) -> Ticket fails tasks.CancelReason {
+  semaphore.with_permit_from(
+    request => Hub.line_up(name, request),
+    () => Hub.offer(name, message, fallback, deadline, sender),
+  )
+}
+
+pub fn Ticket.outcome(self) -> Outcome? { Hub.outcome(@id) }
+
+// Waits up to `timeout` for the offer to need attention, and gives it that. The hub settles offers
+// by itself, except that it has no timer and can't wait for a reader that's asking.
+pub fn Ticket.attend(self, timeout: Duration) fails tasks.CancelReason {
+  _ = on_offer(@id).wait_until(
+    min(@deadline - Clock.monotonic(), timeout),
+    () => @outcome() is not none or Hub.is_held_back(@topic),
+  )
+  if tasks.is_canceled() { fail_canceled() }
+  if @outcome() is none and @deadline <= Clock.monotonic() { Hub.settle_offers(@topic) }
+  if @outcome() is none and Hub.is_held_back(@topic) { force_in_turn(@topic) }
+}
+
+// A forced message waits as a publish does, for the readers that it would overrun to be answered.
+fn force_in_turn(name: Str) fails tasks.CancelReason {
+  semaphore.with_permit_from(
+    request => Hub.line_up(name, request),
+    () => loop {
+      Hub.settle_offers(name)
+      if not Hub.is_held_back(name) { break }
+      if on_answer(name).wait() is not :woke { fail_canceled() }
+    },
+  )
+}
+
+fn fail_canceled() -> never {
+  fail tasks.cancel_reason() else panic("only a cancel ends a wait with no timeout")
 }
 
 fn SharedBroker.subscribe(
@@ -198,7 +244,7 @@ fn SharedBroker.offer(
     @settle_offers(name)
   }
 
-  Ticket { topic: name, id }
+  Ticket { topic: name, id, deadline }
 }
 
 fn SharedBroker.outcome(self, id: OfferId) -> Outcome? { @outcomes.get(id) }

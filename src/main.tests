@@ -434,3 +434,128 @@ test "whatever order clients act in, a reader that could pay alone gets everythi
     expect seen == ["a", "b", "c", "d"].map(text => "message 1 lost=0\n{text}\n").join("")
   })
 }
+
+fn offer(connection: Str, name: Str, message: Str, terms: Str) -> Text {
+  send(connection, offer_command(name, message, terms))
+}
+
+fn offer_command(name: Str, message: Str, terms: Str) -> Text {
+  "offer {name} {message.size} {terms}\n{message}\n"
+}
+
+// Sends text, and returns what arrives at once.
+fn send_briefly(connection: Str, text: Str) -> Text {
+  write_bytes(connection, text, 50ms).bytes().utf8_lossy()
+}
+
+// Sends text, and expects a reply after about `delay`.
+fn expect_after(delay: Duration, connection: Str, text: Str, reply: Str) {
+  expect write_bytes(connection, text, delay - 20ms).bytes().is_empty()
+  expect send_briefly(connection, "") == reply
+}
+
+fn delivery(message: Str) -> Text { "message {message.size} lost=0\n{message}\n" }
+
+fn stats() -> Text { send("monitor", "stats\n") }
+
+test "an offer goes in while its readers have room, and is then refused" {
+  with_options([], () => {
+    expect offer("pam", "a", "0", "0 refuse") == "ok readers=0 short=0\n"
+    subscribe("ann", "a 2 disconnect")
+    for text in ["1", "2"] {
+      expect offer("pam", "a", text, "0 refuse") == "ok readers=1 short=0\n"
+    }
+
+    expect offer("pam", "a", "3", "0 refuse") == "error no-room short=1\n"
+    expect send("ann", "next\n".repeat(3)) == delivery("1") + delivery("2") + "none lost=0\n"
+  })
+}
+
+test "an offer doesn't count on sharing, and changes nothing when it's refused" {
+  with_options([], () => {
+    for name in ["ann", "bob"] { subscribe(name, "b 1 drop") }
+    expect offer("pam", "b", "1", "0 refuse") == "ok readers=2 short=0\n"
+    before = stats()
+    expect before.count(" charge=1/2\n") == 2
+    expect_after(200ms, "pam", offer_command("b", "2", "200 refuse"), "error no-room short=2\n")
+    expect stats() == before
+  })
+}
+
+test "a waiting offer takes no page, and goes to those who subscribed meanwhile" {
+  with_options([], () => {
+    subscribe("ann", "c 1 disconnect")
+    publish("c", ["0"])
+    expect offer("pam", "c", "x", "5000 refuse") == ""
+    expect stats().contains(" used=1 ")
+    subscribe("bob", "c 1 drop")
+    expect send("ann", "next\n") == delivery("0")
+    expect send_briefly("pam", "") == "ok readers=2 short=0\n"
+    for name in ["ann", "bob"] { expect send(name, "next\n") == delivery("x") }
+  })
+}
+
+test "a small offer can't pass a large one" {
+  with_options([], () => {
+    large = "p".repeat(4097)
+    subscribe("ann", "d 2 drop")
+    publish("d", ["0"])
+    expect offer("pam", "d", large, "5000 refuse") == ""
+    expect offer("quin", "d", "q", "5000 refuse") == ""
+    expect offer("third", "d", "t", "0 refuse") == "error no-room short=0\n"
+    expect send("ann", "next\n") == delivery("0")
+    expect send_briefly("pam", "") == "ok readers=1 short=0\n"
+    expect send_briefly("quin", "") == ""
+    expect send("ann", "next\n") == delivery(large)
+    expect send_briefly("quin", "") == "ok readers=1 short=0\n"
+    expect send("ann", "next\n") == delivery("q")
+  })
+}
+
+test "an offer is refused at once if a reader can't make room" {
+  with_options([], () => {
+    subscribe("ann", "e 1 drop")
+    publish("e", ["0"])
+    refusal = "error no-room short=1\n"
+    expect send_briefly("pam", offer_command("e", "x".repeat(65_536), "60000 refuse")) == refusal
+    expect send_briefly("ann", offer_command("e", "x", "60000 refuse")) == refusal
+    expect send("ann", "next\n") == delivery("0")
+  })
+}
+
+test "a forced message makes a reader lag, and then only a refuse offer waits for it" {
+  with_options([], () => {
+    subscribe("ann", "f 1 drop")
+    publish("f", ["0"])
+    expect_after(300ms, "pam", offer_command("f", "1", "300 force"), "ok readers=1 short=1\n")
+    expect stats().ends_with(" backlog=1 charge=1 lagging\n")
+    expect send_briefly("pam", offer_command("f", "2", "60000 force")) == "ok readers=1 short=1\n"
+    expect_after(200ms, "pam", offer_command("f", "3", "200 refuse"), "error no-room short=1\n")
+    expect send("ann", "next\n") == "message 1 lost=2\n2\n"
+    expect stats().ends_with(" backlog=0 charge=0\n")
+  })
+}
+
+test "a bad offer closes the connection" {
+  with_options([], () => {
+    for i, line in ["offer h 1 60001 refuse\n", "offer h 1 0\n", "offer h 1 0 drop\n"] {
+      expect last_words("bad-{i}", line) == "bye bad-command\n"
+    }
+
+    expect last_words("large", "offer h 65537 0 refuse\n") == "bye too-long\n"
+    expect last_words("long", "offer h 2 0 refuse\nabc\n") == "bye too-long\n"
+  })
+}
+
+test "a shutdown withdraws an offer, although it dismisses the reader that was short" {
+  with_options([], () => {
+    subscribe("ann", "h 1 drop")
+    publish("h", ["0"])
+    expect offer("pam", "h", "x", each("60000 force", "60000 refuse", "1100 force")) == ""
+    since = checkpoint()
+    send_sigterm()
+    expect since.exit_codes() == [0]
+    expect checkpoint().at - since.at < 1000
+    expect receive("pam") == "bye shutting-down\n"
+  })
+}

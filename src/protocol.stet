@@ -1,6 +1,7 @@
 // Reads the lines that clients send, and writes the replies. README.md describes the protocol.
 import ./billing { Parts, parts_per_page }
 import ./broker { Report }
+import ./offers { Fallback }
 import ./pages { page_size }
 import ./topic { Allowance, Delivery, Policy }
 
@@ -16,6 +17,7 @@ pub type TopicName = Text
 pub type Command =
   | subscribe(topic: TopicName, allowance: Allowance, policy: Policy)
   | publish(topic: TopicName, size: Size)
+  | offer(topic: TopicName, size: Size, wait: Duration, fallback: Fallback)
   | next(wait: Duration)
   | stats
 
@@ -28,12 +30,20 @@ pub fn parse_command(line: [u8]) -> Command? {
     )
     ["publish", topic, size] =>
       :publish(try TopicName.of(topic), try Size.of(try size.parse_digits(10)))
+    ["offer", topic, size, wait, fallback] => :offer(
+      try TopicName.of(topic),
+      try Size.of(try size.parse_digits(10)),
+      try parse_wait(wait),
+      try Fallback.from_name(fallback),
+    )
     ["next"] => :next(0s)
-    ["next", wait] => :next(Duration.from_ms(try WaitMs.of(try wait.parse_digits(10))))
+    ["next", wait] => :next(try parse_wait(wait))
     ["stats"] => :stats
     else => none
   }
 }
+
+fn parse_wait(word: Str) -> Duration? { Duration.from_ms(try WaitMs.of(try word.parse_digits(10))) }
 
 pub fn delivery_reply(delivery: Delivery) -> List<u8> {
   claim result.size <= max_line_size + (delivery.message?.size else 0)

@@ -4,6 +4,7 @@ expect in_pages(3 * parts_per_page / 2) == "3/2"
 expect in_pages(1) == "1/720720"
 
 expect parse_command("subscribe a/b.c 3 disconnect") == :subscribe("a/b.c", 3, :disconnect)
+expect parse_command("offer news 5 60000 force") == :offer("news", 5, 60s, :force)
 
 test "a line with a missing or bad part isn't a command" {
   line = each(
@@ -16,6 +17,11 @@ test "a line with a missing or bad part isn't a command" {
     "subscribe n\x1bws 3 drop",
     "publish news",
     "publish news -1",
+    "offer news 1 0",
+    "offer news 1 0 drop",
+    "offer news 1 -1 force",
+    "offer news 1 60001 refuse",
+    "offer news -1 0 refuse",
     "next 60001",
     "stats now",
   )

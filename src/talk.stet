@@ -4,8 +4,9 @@ import net
 import sockets { Sockets }
 import tasks
 import server/listener { Connection }
-import ./hub { Hub }
-import ./pages { max_message_size }
+import ./hub { Hub, Outcome, Ticket }
+import ./offers { Fallback, Sender }
+import ./pages { Message, max_message_size }
 import ./protocol
 import ./topic { Allowance, Origin, Policy, ReaderId }
 
@@ -92,6 +93,10 @@ fn run_command(edit connection: Connection, edit membership: Membership?, origin
       connection.send(subscribe(edit membership, name, origin, allowance, policy))
     }
     :publish(name, size) => publish(edit connection, name, size)
+    :offer(name, size, wait, fallback) => {
+      ticket = take_offer(edit connection, membership, name, size, wait, fallback)
+      send_outcome(edit connection, ticket)
+    }
     :next(wait) => send_next(edit connection, membership, wait)
     :stats => connection.send(protocol.stats_reply(Hub.report()))
   }
@@ -160,12 +165,57 @@ fn subscribe(
 
 // The pool isn't touched until the whole message has arrived, so a stalled publisher holds no
 // pages.
-fn publish(edit connection: Connection, name: Str, size: Size) {
+fn read_message(edit connection: Connection, size: Size) -> Message {
   if size > max_message_size { fail listener.EndReason.too_long }
   message = connection.read_exact(size)
   _ = connection.read_line(0)  // Only a line ending may follow.
+  message
+}
+
+fn publish(edit connection: Connection, name: Str, size: Size) {
+  message = read_message(edit connection, size)
   reader_count = hub.publish_in_turn(name, message) catch _ { fail listener.EndReason.draining }
   connection.send("ok readers={reader_count}\n")
+}
+
+// The hub keeps a copy of the message, so this one is dropped before the wait.
+fn take_offer(
+  edit connection: Connection,
+  membership: Membership?,
+  name: Str,
+  size: Size,
+  wait: Duration,
+  fallback: Fallback,
+) -> Ticket {
+  message = read_message(edit connection, size)
+  sender = membership.map(member => Sender { topic: member.topic, id: member.id })
+  hub.offer_in_turn(name, message, fallback, Clock.monotonic() + wait, sender) catch _ {
+    fail listener.EndReason.draining
+  }
+}
+
+fn send_outcome(edit connection: Connection, ticket: Ticket) {
+  // A flush can wait for the client, and the offer's time has to run out even then.
+  socket = connection.socket
+  outcome = ticket.outcome()
+    else tasks.all(() => connection.flush(), () => wait_for_outcome(ticket, socket)).1
+    else fail listener.EndReason.draining
+  match outcome {
+    :admitted(receipt) => connection.send("ok readers={receipt.readers} short={receipt.short}\n")
+    :refused(short) => connection.send("error no-room short={short}\n")
+    :sender_evicted => fail Dismissal.cannot_pay
+  }
+}
+
+// Returns none at a shutdown. It doesn't use `Connection.wait_for`, which reports a client's close
+// only once, since a later `next` has to hear of that.
+fn wait_for_outcome(ticket: Ticket, socket: net.ConnId) -> Outcome? {
+  while ticket.outcome() is none and not listener.is_draining() {
+    if Net.peek(socket) is :broken { fail listener.EndReason.aborted }
+    ticket.attend(shutdown_check_interval) catch _ { break }
+  }
+
+  ticket.outcome()
 }
 
 // The reader lets go of the message before it's sent, so a blocked socket can't hold on to pages.
