@@ -559,3 +559,193 @@ test "a shutdown withdraws an offer, although it dismisses the reader that was s
     expect receive("pam") == "bye shutting-down\n"
   })
 }
+
+// Leaves "ann" with no room for another message on "news".
+fn with_full_reader(scenario: fn()) {
+  with_server(() => {
+    subscribe("ann", "news 1 drop")
+    publish("news", ["0"])
+    scenario()
+  })
+}
+
+test "a waiting offer holds up its own later commands, but no earlier reply and no publish" {
+  with_full_reader(() => {
+    commands = "publish other 1\nx\n" + offer_command("news", "1", "9000 refuse") + "next\n"
+    expect send("pam", commands) == "ok readers=0\n"
+    expect send_briefly("author", "publish news 1\n2\n") == "ok readers=1\n"
+    expect send_briefly("quin", offer_command("other", "x", "9000 refuse")).starts_with("ok ")
+    expect send("ann", "next\nnext\n") == "message 1 lost=1\n2\n" + delivery("1")
+    expect receive("pam") == "ok readers=1 short=0\nerror not-subscribed\n"
+  })
+}
+
+test "an offer takes the room before the next command can" {
+  with_full_reader(() => {
+    expect offer("pam", "news", "1", "9000 refuse") == ""
+    expect send("ann", "next\npublish news 1\n2\n") == delivery("0") + "ok readers=1\n"
+    expect receive("pam") == "ok readers=1 short=0\n"
+  })
+}
+
+test "an offer's time starts when it has been read whole, and waiting isn't idleness" {
+  with_full_reader(() => {
+    expect send("pam", "offer news 2 60000 refuse\nx") == ""
+    wait(50s)
+    expect_after(60s, "pam", "y\n", "error no-room short=1\n")
+    wait(55s)
+    expect send("pam", "next\n") == "error not-subscribed\n"
+  })
+}
+
+test "an offer goes in when the reader that was short leaves, or loses its backlog" {
+  with_full_reader(() => {
+    expect offer("pam", "news", "1", "9000 refuse") == ""
+    has_left = each(true, false)
+    if has_left { close("ann") } else { publish("news", ["x".repeat(4097)]) }
+    expect send_briefly("pam", "") == "ok readers={Int(not has_left)} short=0\n"
+  })
+}
+
+test "an offer goes in when the one ahead of it runs out of time" {
+  with_server(() => {
+    subscribe("ann", "news 2 drop")
+    publish("news", ["0"])
+    expect offer("pam", "news", "x".repeat(4097), "1500 refuse") == ""
+    expect offer("quin", "news", "1", "60000 refuse") == "ok readers=1 short=0\n"
+    expect receive("pam") == "error no-room short=1\n"
+  })
+}
+
+test "an offer is refused as soon as a reader can't make room, wherever it is in the queue" {
+  with_server(() => {
+    subscribe("ann", "news 2 drop")
+    publish("news", ["0", "1"])
+    subscribe("quin", "news 2 drop")
+    expect offer("pam", "news", "2", "9000 refuse") == ""
+    expect offer("quin", "news", "x".repeat(4097), "9000 refuse") == ""
+    if each(true, false) { subscribe("bob", "news 1 drop") } else { publish("news", ["3"]) }
+    expect send_briefly("quin", "") == "error no-room short=2\n"
+    expect receive("pam") == ""
+  })
+}
+
+test "a force offer waits for the others, but not for a reader that can't make room" {
+  with_full_reader(() => {
+    subscribe("bob", "news 2 drop")
+    publish("news", ["1"])
+    large = "x".repeat(4097)
+    expect offer("pam", "news", large, "9000 force") == ""
+    expect send("bob", "next\nnext\n") == delivery("1") + delivery(large)
+    expect receive("pam") == "ok readers=2 short=1\n"
+    expect stats().contains(" allowance=1 backlog=0 charge=0 lagging\n")
+    expect send("ann", "next\n") == "none lost=3\n"
+    expect not stats().contains("lagging")
+  })
+}
+
+test "an offer outlasts its sender's close" {
+  with_full_reader(() => {
+    expect offer("pam", "news", "1", "9000 refuse") == ""
+    close("pam")
+    wait(2s)
+    expect send("ann", "next\n".repeat(3)) == delivery("0") + delivery("1") + "none lost=0\n"
+  })
+}
+
+test "a reader that closed its side during an offer has left once it waits in next" {
+  with_full_reader(() => {
+    subscribe("pam", "sport 1 drop")
+    expect send("pam", offer_command("news", "1", "2000 refuse") + "next 60000\n") == ""
+    close("pam")
+    wait(2s)
+    expect stats().contains(" readers=1\n")
+  })
+}
+
+test "a sender that can't pay loses its offer, whichever topic it reads" {
+  with_server(() => {
+    name = each("news", "sport")
+    subscribe("ann", "news 5 drop")
+    publish("news", ["0"])
+    subscribe("pam", "{name} 1 disconnect")
+    expect offer("pam", "news", "x".repeat(5 * 4096), "60000 force") == ""
+    expect offer("quin", "news", "1", "60000 refuse") == ""
+    large = "y".repeat(3 * 4096)
+    publish(name, [large])
+    expect send_briefly("pam", "") == "bye cannot-pay\n"
+    expect send_briefly("quin", "") == "ok readers=1 short=0\n"
+    messages: List<Text> = if name == "news" { ["0", large, "1"] } else { ["0", "1"] }
+    for message in messages { expect send("ann", "next\n") == delivery(message) }
+    expect send("ann", "next\n") == "none lost=0\n"
+  })
+}
+
+test "a sender that can't pay by the time its offer has arrived loses it" {
+  with_server(() => {
+    subscribe("ann", "news 1 drop")
+    expect send("pam", "subscribe sport 1 disconnect\noffer news 1 0 force\n") == "ok reader=2\n"
+    publish("sport", ["0", "1"])
+    expect last_words("pam", "x\n") == "bye cannot-pay\n"
+    expect send("ann", "next\n") == "none lost=0\n"
+  })
+}
+
+test "a sender that can't pay for its own forced message is still told that it went in" {
+  with_server(() => {
+    subscribe("pam", "news 1 disconnect")
+    expect last_words("pam", offer_command("news", "x".repeat(4097), "60000 force"))
+      == "ok readers=1 short=1\nbye cannot-pay\n"
+  })
+}
+
+test "an offer's time runs out even if its sender isn't taking its earlier replies" {
+  with_server(() => {
+    subscribe("bob", "sport 1 drop")
+    publish("sport", ["0"])
+    requests = "next 60000\n".repeat(2) + offer_command("sport", "1", "3000 force")
+    expect send("ann", "subscribe news 10 drop\nnext 60000\n{requests}") == "ok reader=2\n"
+    publish("news", List.filled(3, "x".repeat(25_000)))
+    wait(4s)
+    expect send("bob", "next\n") == "message 1 lost=1\n1\n"
+    expect receive("ann").ends_with("x\nok readers=1 short=1\n")
+  })
+}
+
+test "offers that are made at once each go in once, whatever the readers do" {
+  with_server(() => {
+    subscribe("ann", "news 1 disconnect")
+    subscribe("bob", "news 3 disconnect")
+    subscribe("gone", "news 1 drop")
+    seen = simulate(only: [], () => tasks.map_index(6, i => match i {
+      0..=2 => {
+        command = offer_command("news", "{i}", if i == 0 { "9000 force" } else { "9000 refuse" })
+        write_bytes("author-{i}", command, 10s).bytes().utf8_lossy()
+      }
+      3 => List
+        .filled_by(3, _ => write_bytes("ann", "next 9000\n", 10s).bytes().utf8_lossy())
+        .join("")
+      4 => stats()
+      else => {
+        close("gone")
+        ""
+      }
+    }))
+
+    expect seen[..3].all(reply => reply.starts_with("ok ") and reply.ends_with(" short=0\n"))
+    expect seen[3].lines().filter(line => line != "message 1 lost=0").sorted() == ["0", "1", "2"]
+    expect send("bob", "next\n".repeat(4)) == seen[3] + "none lost=0\n"
+  })
+}
+
+test "a waiting reader gets the first of two messages that are forced at once, and can pay" {
+  with_server(() => {
+    expect send("ann", "subscribe news 1 disconnect\nnext 60000\n") == "ok reader=1\n"
+    simulate(only: [], () => {
+      _ = tasks.map_index(2, i => offer("author-{i}", "news", "{i}", "0 force"))
+    })
+
+    seen = receive("ann") + send("ann", "next\n")
+    expect seen.lines().sorted() == ["0", "1", "message 1 lost=0", "message 1 lost=0"]
+  })
+}
