@@ -198,3 +198,38 @@ test "a message isn't forced on a reader that's asking, nor just as its next is 
     expect Hub.outcome(ticket.id) == :admitted(Receipt { readers: 1, short: 1 })
   }
 }
+
+fn offer_many(count: Int) {
+  for _ in 0..count {
+    ticket = offer_in_turn("news", ['o'], :refuse, Clock.monotonic() + 1m, none)
+    while ticket.outcome() is none { ticket.attend(1s) }
+  }
+}
+
+// The reader is always asking, as if it had sent many `next`s ahead to a busy broker.
+fn read_many(id: ReaderId, count: Int) -> List<u8> {
+  var seen = List<u8>()
+  while seen.size < count {
+    Hub.ask(id)
+    _ = tasks.sleep(10ms)
+    if Hub.next("news", id)?.message is some(message) { seen.extend(message) }
+  }
+
+  seen
+}
+
+test "a stream of offers doesn't keep a publish waiting" {
+  sim.set_max_delay(0ms)
+  id = Hub.subscribe("news", :this_machine, 1, :disconnect)
+  (seen, _, _) = tasks.all(
+    () => read_many(id, 41),
+    () => tasks.each_index(2, _ => offer_many(20)),
+    () => {
+      _ = tasks.sleep(5ms)
+      publish_in_turn("news", ['p'])
+    },
+  )
+
+  // One offer had gone in before the publish came, and two were in the queue.
+  expect seen.find('p') == 3
+}
