@@ -1,5 +1,6 @@
 // Checks the built broker's memory against the bound in README.md, while the pool is full and every
-// reader is blocked on a reply that it doesn't read.
+// reader is blocked on a reply that it doesn't read, and while every connection has an offer
+// waiting.
 import exec
 import io
 import tasks
@@ -97,6 +98,53 @@ fn check_blocked_readers(max_clients: Int, reader_count: Int, requests: Str) {
   harness.stop(server)
 }
 
+// Each sender has had the largest replies, and has a second offer behind the one that's waiting.
+fn check_waiting_offers(max_clients: Int) {
+  server = harness.start(["--max-clients", "{max_clients}"])
+  started_with = peak_memory(server)
+
+  body = "{"x".repeat(largest)}\n"
+  var reader = connect(), senders = List.filled_by(max_clients - 1, _ => connect())
+  expect_line(reader.ask("subscribe full 16 disconnect\n"), "ok reader=1")
+  expect_line(reader.ask("publish full {largest}\n{body}"), "ok readers=1")
+  for i, edit sender in senders {
+    expect_line(sender.ask("subscribe news 16 drop\n"), "ok reader={i + 2}")
+  }
+
+  expect_line(reader.ask("publish news {largest}\n{body}"), "ok readers={senders.size}")
+  for edit sender in senders {
+    sender.connection.send("stats\nnext\n" + "offer full {largest} 60000 refuse\n{body}".repeat(2))
+    while not sender.read_line().starts_with("message ") {}
+    _ = sender.connection.read_exact(body.size)
+  }
+
+  _ = tasks.sleep(1s)  // The server is never quite idle, since each wait checks for a shutdown.
+  expect_line(
+    reader.ask("stats\n"),
+    "pool pages=16384 page-size=4096 granted={16 * max_clients} used=16 readers={max_clients}",
+  )
+  for _ in 0..max_clients { _ = reader.read_line() }
+
+  // They all go in, as fast as the reader makes room.
+  for _ in 0..=2 * senders.size {
+    expect_line(reader.ask("next 5000\n"), "message {largest} lost=0")
+    _ = reader.connection.read_exact(body.size)
+  }
+
+  for edit sender in senders {
+    for _ in 0..2 { expect_line(sender.read_line(), "ok readers=1 short=0") }
+  }
+
+  expect_at_most(
+    "for {senders.size} waiting offers",
+    peak_memory(server) - started_with,
+    max_clients * per_connection(max_clients),
+  )
+
+  senders.clear()
+  harness.stop(server)
+}
+
 // The pool would fit in this limit, but not the buffers of 1024 connections as well.
 fn check_refuses_too_little_memory() {
   limited = exec.Start { error: :pipe, env: [exec.Variable { name: "STET_MEMORY", value: "512M" }] }
@@ -145,4 +193,7 @@ fn main() {
   // With many clients the largest reply is a `stats`, and with few it's a message.
   check_blocked_readers(1024, 1000, "stats\n".repeat(200))
   check_blocked_readers(101, 100, "stats\nnext\n".repeat(1000))
+
+  check_waiting_offers(1000)
+  check_waiting_offers(100)
 }
