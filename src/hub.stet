@@ -3,7 +3,7 @@ import semaphore { Semaphore }
 import tasks
 import server/listener
 import ./broker { Broker, Receipt, Refusal, Report }
-import ./offers { Decision, Fallback, Offer, OfferId, Sender }
+import ./offers { Fallback, Offer, OfferId, Sender }
 import ./pages { Message, MessagePages, pages_for }
 import ./topic { Allowance, Delivery, Origin, Policy, Reader, ReaderId }
 
@@ -258,40 +258,48 @@ fn SharedBroker.withdraw(edit self, name: Str, id: OfferId) {
 
 // Every change ends here, so that no offer is left waiting that needn't be.
 fn SharedBroker.settle_offers(edit self, name: Str) {
-  while @settle_one(name) {}
+  while @settle_some(name) {}
   while @shortened.pop() is some(other) {
-    while @settle_one(other) {}
+    while @settle_some(other) {}
   }
 }
 
 // Returns false if there's no offer to settle yet.
-fn SharedBroker.settle_one(edit self, name: Str) -> Bool {
+fn SharedBroker.settle_some(edit self, name: Str) -> Bool {
   edit queue = @queues.get(name) else return false
   queue.is_held_back = false
 
   // A shutdown dismisses the readers, which mustn't be taken for room.
   if listener.is_draining() { return false }
-  Decision { at, goes_in } =
-    offers.decide(queue.offers, @broker.readers(name), Clock.monotonic()) else return false
-  id = queue.offers[at].id
-  pages = pages_for(queue.offers[at].message)
-  if goes_in and overruns(@broker.readers(name), @asking, pages) {
-    queue.is_held_back = true
-    on_offer(id).wake_all()
-    return false
-  }
+  match offers.decide(queue.offers, @broker.readers(name), Clock.monotonic()) {
+    :wait => return false
+    :refuse(ids) => for id in ids { @refuse(name, id) }
+    :admit(at) => {
+      id = queue.offers[at].id
+      if overruns(@broker.readers(name), @asking, pages_for(queue.offers[at].message)) {
+        queue.is_held_back = true
+        on_offer(id).wake_all()
+        return false
+      }
 
-  offer = @take_offer(name, id) else panic("the offer is in its queue")
-  if goes_in {
-    receipt = @broker.admit(name, offer.message)
-    @announce(id, :admitted(receipt))
-    on_message(name).wake_all()
-    @handle_evictions(name, receipt.readers)
-  } else {
-    @announce(id, :refused(@broker.short_count(name, pages)))
+      @admit(name, id)
+    }
   }
 
   true
+}
+
+fn SharedBroker.admit(edit self, name: Str, id: OfferId) {
+  offer = @take_offer(name, id) else panic("the offer is in its queue")
+  receipt = @broker.admit(name, offer.message)
+  @announce(id, :admitted(receipt))
+  on_message(name).wake_all()
+  @handle_evictions(name, receipt.readers)
+}
+
+fn SharedBroker.refuse(edit self, name: Str, id: OfferId) {
+  offer = @take_offer(name, id) else panic("the offer is in its queue")
+  @announce(id, :refused(@broker.short_count(name, pages_for(offer.message))))
 }
 
 fn SharedBroker.take_offer(edit self, name: Str, id: OfferId) -> Offer? {

@@ -18,16 +18,20 @@ pub data Offer {
   sender: Sender? = none,
 }
 
-// Which offer of a queue to settle, and whether it goes in or is refused.
-pub data Decision { at: Size, goes_in: Bool }
+// A refusal changes no reader, so many can be decided at once.
+pub type Decision = admit(at: Size) | refuse(List<OfferId>) | wait
 
-// Picks the next offer to settle from a topic's queue, or returns none if they all have to wait.
-pub fn decide(queue: [Offer], readers: [Reader], now: MonotonicTime) -> Decision? {
-  if find_in_vain(queue, readers) is some(at) { return Decision { at, goes_in: false } }
-  first = try queue.first()
-  if not readers.any(reader => first.waits_for(reader)) { return Decision { at: 0, goes_in: true } }
-  at = try queue.find_where(offer => offer.deadline <= now)
-  Decision { at, goes_in: queue[at].fallback is :force }
+// Says what to do next with a topic's queue.
+pub fn decide(queue: [Offer], readers: [Reader], now: MonotonicTime) -> Decision {
+  hopeless = in_vain(queue, readers)
+  if not hopeless.is_empty() { return :refuse(hopeless) }
+  first = queue.first() else return :wait
+  if not readers.any(reader => first.waits_for(reader)) { return :admit(0) }
+  at = queue.find_where(offer => offer.deadline <= now) else return :wait
+  match queue[at].fallback {
+    :force => :admit(at)
+    :refuse => :refuse([queue[at].id])
+  }
 }
 
 fn Offer.waits_for(self, reader: Reader) -> Bool {
@@ -41,19 +45,15 @@ fn Offer.is_beyond(self, reader: Reader) -> Bool {
   pages > reader.allowance or (@sender?.id == reader.id and reader.is_short(pages))
 }
 
-// Finds a `refuse` offer that some reader can't make room for. This runs at every `next`, so it
+// Lists the `refuse` offers that some reader can't make room for. This runs at every `next`, so it
 // doesn't try each offer on each reader, but only on the smallest and on its own sender.
-fn find_in_vain(queue: [Offer], readers: [Reader]) -> Size? {
-  smallest = try readers.min_by(reader => reader.allowance)
-  by_id = if queue.any(offer => offer.sender is not none) {
-    Map.of(readers, reader => (reader.id, reader))
-  } else {
-    Map<ReaderId, Reader>()
-  }
-
-  queue.find_where(offer => {
-    if offer.fallback is :force { return false }
-    if offer.is_beyond(smallest) { return true }
-    offer.sender is some(sender) and by_id.get(sender.id) is some(own) and offer.is_beyond(own)
+fn in_vain(queue: [Offer], readers: [Reader]) -> List<OfferId> {
+  smallest = readers.min_by(reader => reader.allowance) else return []
+  sender_ids = Set.of(queue.filter_map(offer => offer.sender?.id))
+  senders = Map.of(readers.filter(each => sender_ids.has(each.id)), each => (each.id, each))
+  queue.filter_map(offer => {
+    own = if offer.sender is some(sender) { senders.get(sender.id) } else { none }
+    is_beyond = offer.is_beyond(smallest) or (own is some(reader) and offer.is_beyond(reader))
+    if offer.fallback is :refuse and is_beyond { offer.id } else { none }
   })
 }

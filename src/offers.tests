@@ -14,36 +14,37 @@ fn sent_by(id: ReaderId, offer: Offer) -> Offer {
   Offer { ..offer, sender: Sender { topic: "news", id } }
 }
 
-fn goes_in(at: Size) -> Decision { Decision { at, goes_in: true } }
-
-fn is_refused(at: Size) -> Decision { Decision { at, goes_in: false } }
+// Each offer's id is its position.
+fn decision(queue: [Offer], readers: [Reader], at: MonotonicTime = now) -> Decision {
+  decide(List.filled_by(queue.size, id => Offer { ..queue[id], id }), readers, at)
+}
 
 test "an offer goes in just if every reader has room, even with no time to wait" {
   fallback = each(Fallback.all)
   readers = [reader_with(1, 3, 1), reader_with(2, 9, 7)]
-  expect decide([offer_of(2, fallback, each(0s, 1s))], readers, now) == goes_in(0)
-  expect decide([offer_of(3, fallback)], readers, now) is none
-  expect decide([offer_of(16, fallback)], [], now) == goes_in(0)
+  expect decision([offer_of(2, fallback, each(0s, 1s))], readers) == :admit(0)
+  expect decision([offer_of(3, fallback)], readers) == :wait
+  expect decision([offer_of(16, fallback)], []) == :admit(0)
 }
 
 test "a small offer passes a large one only when it's forced" {
   readers = [reader_with(1, 2, 1)]
   large = offer_of(2, each(Fallback.all))
-  expect decide([large, offer_of(1, each(Fallback.all))], readers, now) is none
-  expect decide([large, offer_of(1, :refuse, 0s)], readers, now) == is_refused(1)
-  expect decide([large, offer_of(1, :force, 0s)], readers, now) == goes_in(1)
+  expect decision([large, offer_of(1, each(Fallback.all))], readers) == :wait
+  expect decision([large, offer_of(1, :refuse, 0s)], readers) == :refuse([1])
+  expect decision([large, offer_of(1, :force, 0s)], readers) == :admit(1)
 }
 
 test "offers whose time has run out keep their order" {
   queue = [offer_of(1, :force, 2s), offer_of(1, :force, 1s)]
-  expect decide(queue, [reader_with(1, 1, 1)], now + 2s) == goes_in(0)
+  expect decision(queue, [reader_with(1, 1, 1)], now + 2s) == :admit(0)
 }
 
 test "only a refuse offer waits for a lagging reader" {
   lagging = Reader { ..reader_with(1, 1, 1), is_lagging: true }
-  expect decide([offer_of(1, :refuse)], [lagging], now) is none
-  expect decide([offer_of(1, :force)], [lagging], now) == goes_in(0)
-  expect decide([offer_of(1, :force)], [lagging, reader_with(2, 1, 1)], now) is none
+  expect decision([offer_of(1, :refuse)], [lagging]) == :wait
+  expect decision([offer_of(1, :force)], [lagging]) == :admit(0)
+  expect decision([offer_of(1, :force)], [lagging, reader_with(2, 1, 1)]) == :wait
 }
 
 test "no offer waits for a reader that can't make room" {
@@ -51,12 +52,17 @@ test "no offer waits for a reader that can't make room" {
   slow = reader_with(2, 2, 2)
   refuse = sent_by(sender, offer_of(2, :refuse))
   force = sent_by(sender, offer_of(2, :force))
-  expect decide([offer_of(1, :refuse), refuse], [slow, hopeless], now) == is_refused(1)
-  expect decide([force], [slow, hopeless], now) is none
-  expect decide([force], [hopeless], now) == goes_in(0)
+  expect decision([offer_of(1, :refuse), refuse], [slow, hopeless]) == :refuse([1])
+  expect decision([force], [slow, hopeless]) == :wait
+  expect decision([force], [hopeless]) == :admit(0)
 }
 
 test "a sender that has room itself waits for the others" {
   readers = [reader_with(1, 2, 1), reader_with(2, 1, 1)]
-  expect decide([sent_by(1, offer_of(1, :refuse))], readers, now) is none
+  expect decision([sent_by(1, offer_of(1, :refuse))], readers) == :wait
+}
+
+test "every offer that's in vain is refused at once" {
+  queue = [offer_of(3, :refuse), offer_of(3, :force), sent_by(1, offer_of(1, :refuse))]
+  expect decision(queue, [reader_with(1, 2, 2)]) == :refuse([0, 2])
 }
