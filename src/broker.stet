@@ -1,7 +1,7 @@
 // The whole of the broker's state: the pool, and the topics that share it.
-import ./billing { Parts, parts_per_page }
+import ./billing { parts_per_page }
 import ./fairness { Inbox, after_leave, after_publish, after_read, is_settled }
-import ./message_lists { total_pages }
+import ./message_lists { pages_in, total_pages }
 import ./pages { Message, MessagePages, Pool, max_message_pages, pages_for }
 import ./topic {
   Allowance, Delivery, Origin, Policy, Reader, ReaderId, Topic, has_id, is_delivered,
@@ -21,7 +21,10 @@ pub table Refusal     | code: Str {
   pool_exhausted      | "pool-exhausted"
 }
 
-pub data Account { topic: Text, reader: Reader, charge: Parts }
+// Nobody is charged more than the largest allowance.
+pub type Charge = Int where 0 <= it <= max_pool_pages * parts_per_page
+
+pub data Account { topic: Text, reader: Reader, charge: Charge }
 
 spec fn Account.is_among(self, readers: [Reader]) -> Bool {
   readers.has(@reader) and topic.is_equal_share(@charge, @reader, readers)
@@ -130,6 +133,8 @@ pub fn Broker.reader(self, name: Str, id: ReaderId) -> read Reader? {
 }
 
 pub fn Broker.readers(self, name: Str) -> [Reader] {
+  claim result == @readers_of(name) and result.all_distinct(reader => reader.id)
+
   if @topics.get(name) is some(entry) { entry.readers } else { [] }
 }
 
@@ -253,6 +258,34 @@ pub fn Broker.short_count(self, name: Str, pages: MessagePages) -> Size {
 
 // Publishes an offered message. The readers that are short of room for it become lagging.
 pub fn Broker.admit(edit self, name: Str, message: Message) -> Receipt {
+  spec before = (old self).readers_of(name)
+  spec wanted = after_publish((old self).inboxes_on(name), message)
+  claim result.readers == before.size
+  claim result.short == before.count(each => each.backlog + pages_in(message) > each.allowance)
+  claim @has_settled(name, wanted, old self)
+
+  // If nobody was short, nobody loses anything, and each could still pay for its backlog alone.
+  claim every inbox in wanted {
+    if result.short == 0 {
+      total_pages(inbox.messages) <= inbox.allowance and @inboxes_on(name).has(inbox)
+    }
+  } by {
+    fairness.keeps_what_it_could_pay_alone(wanted, @inboxes_on(name), inbox)
+  }
+
+  // A reader that wasn't short is unharmed, and isn't made to lag, even if the message was forced.
+  claim every reader in before {
+    grown = reader.backlog + pages_in(message)
+    if grown <= reader.allowance { @readers_of(name).has(Reader { ..reader, backlog: grown }) }
+  }
+
+  claim every other: Text {
+    other == name or @readers_of(other) == (old self).readers_of(other)
+  }
+
+  claim @has_limits_of(old self) and @last_id == old @last_id
+  claim terminates
+
   short = @short_count(name, pages_for(message))
   if edit @topics.get(name) is some(entry) { entry.mark_lagging(pages_for(message)) }
   Receipt { readers: @publish(name, message), short }

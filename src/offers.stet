@@ -1,4 +1,5 @@
 // Decides when an offered message goes in, and when it's refused. hub.stet keeps the queues.
+import ./message_lists { pages_in }
 import ./pages { Message, pages_for }
 import ./topic { Reader, ReaderId }
 
@@ -21,8 +22,58 @@ pub data Offer {
 // A refusal changes no reader, so many can be decided at once.
 pub type Decision = admit(at: Size) | refuse(List<OfferId>) | wait
 
+spec fn Offer.leaves_short(self, reader: Reader) -> Bool {
+  reader.backlog + pages_in(@message) > reader.allowance
+}
+
+spec fn Offer.cannot_get_room_from(self, reader: Reader) -> Bool {
+  pages_in(@message) > reader.allowance or (@sender is some(sender) and sender.id == reader.id)
+}
+
+spec fn Offer.is_in_vain(self, readers: [Reader]) -> Bool {
+  @fallback is :refuse
+    and any reader in readers { @leaves_short(reader) and @cannot_get_room_from(reader) }
+}
+
+// Whether the offer, at this position in its queue, has nobody left to wait for.
+spec fn Offer.can_go_in(self, at: Int, readers: [Reader]) -> Bool {
+  at == 0 and every reader in readers {
+    if @leaves_short(reader) {
+      @fallback is :force and (reader.is_lagging or @cannot_get_room_from(reader))
+    }
+  }
+}
+
 // Says what to do next with a topic's queue.
 pub fn decide(queue: [Offer], readers: [Reader], now: MonotonicTime) -> Decision {
+  proved require readers.all_distinct(reader => reader.id)
+
+  claim (result is :wait) == every at, offer in queue {
+    now < offer.deadline and not offer.can_go_in(at, readers) and not offer.is_in_vain(readers)
+  }
+
+  claim if result is :admit(at) {
+    at < queue.size
+      and (queue[at].can_go_in(at, readers)
+        or (queue[at].fallback is :force and queue[at].deadline <= now))
+  }
+
+  claim if result is :refuse(ids) {
+    not ids.is_empty() and every id in ids {
+      any at, offer in queue {
+        offer.id == id
+          and offer.fallback is :refuse
+          and not offer.can_go_in(at, readers)
+          and (offer.deadline <= now or offer.is_in_vain(readers))
+      }
+    }
+  }
+
+  // A publisher who chose `refuse` never overruns a reader, or passes another's offer.
+  claim if result is :admit(at) and queue[at].fallback is :refuse {
+    at == 0 and every reader in readers { not queue[at].leaves_short(reader) }
+  }
+
   hopeless = in_vain(queue, readers)
   if not hopeless.is_empty() { return :refuse(hopeless) }
   first = queue.first() else return :wait
@@ -48,6 +99,15 @@ fn Offer.is_beyond(self, reader: Reader) -> Bool {
 // Lists the `refuse` offers that some reader can't make room for. This runs at every `next`, so it
 // doesn't try each offer on each reader, but only on the smallest and on its own sender.
 fn in_vain(queue: [Offer], readers: [Reader]) -> List<OfferId> {
+  proved require readers.all_distinct(reader => reader.id)
+  claim every offer in queue {
+    if offer.is_in_vain(readers) { result.has(offer.id) }
+  }
+
+  claim every id in result {
+    any offer in queue { offer.id == id and offer.is_in_vain(readers) }
+  }
+
   smallest = readers.min_by(reader => reader.allowance) else return []
   sender_ids = Set.of(queue.filter_map(offer => offer.sender?.id))
   senders = Map.of(readers.filter(each => sender_ids.has(each.id)), each => (each.id, each))

@@ -1,6 +1,6 @@
 // Reads the lines that clients send, and writes the replies. README.md describes the protocol.
-import ./billing { Parts, parts_per_page }
-import ./broker { Report }
+import ./billing { parts_per_page }
+import ./broker { Charge, Report }
 import ./offers { Fallback }
 import ./pages { page_size }
 import ./topic { Allowance, Delivery, Policy }
@@ -76,14 +76,14 @@ pub fn stats_reply(report: Report) -> Text {
 }
 
 // A charge is shown as a fraction, since rounded ones wouldn't add up.
-fn in_pages(charge: Parts) -> Text {
-  claim result.size <= 23  // 16 digits, a slash and 6 more
+fn in_pages(charge: Charge) -> Text {
+  claim result.size <= 21  // 14 digits, a slash and 6 more
 
   (top, bottom) = lowest_terms(charge)
   if bottom == 1 { "{top}" } else { "{top}/{bottom}" }
 }
 
-fn lowest_terms(charge: Parts) -> (Parts, Int) {
+fn lowest_terms(charge: Charge) -> (Charge, Int) {
   claim result.0 * parts_per_page == charge * result.1 and 1 <= result.1 <= parts_per_page
 
   common = charge.gcd(parts_per_page)

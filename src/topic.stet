@@ -207,6 +207,13 @@ pub fn Topic.publish(edit self, edit pool: Pool, message: Message) {
 
 // Marks each reader that's short of room for a message.
 pub fn Topic.mark_lagging(edit self, pages: MessagePages) {
+  claim @readers == (old @readers).map(reader => {
+    Reader { ..reader, is_lagging: reader.is_lagging or reader.backlog + pages > reader.allowance }
+  })
+
+  claim @inboxes() == (old self).inboxes() and @used_pages() == (old self).used_pages()
+  claim total_allowance(@readers) == total_allowance(old @readers)
+
   for edit reader in @readers {
     if reader.is_short(pages) { reader.is_lagging = true }
   }
@@ -214,6 +221,17 @@ pub fn Topic.mark_lagging(edit self, pages: MessagePages) {
 
 // Ends a reader's lagging, if its backlog is empty.
 pub fn Topic.catch_up(edit self, id: ReaderId) {
+  claim @readers == (old @readers).map(reader => {
+    if reader.id == id and reader.backlog == 0 {
+      Reader { ..reader, is_lagging: false }
+    } else {
+      reader
+    }
+  })
+
+  claim @inboxes() == (old self).inboxes() and @used_pages() == (old self).used_pages()
+  claim total_allowance(@readers) == total_allowance(old @readers)
+
   for edit reader in @readers {
     if reader.backlog > 0 { break }  // The empty backlogs come first.
     if reader.id == id { reader.is_lagging = false }
