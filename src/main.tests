@@ -749,3 +749,24 @@ test "a waiting reader gets the first of two messages that are forced at once, a
     expect seen.lines().sorted() == ["0", "1", "message 1 lost=0", "message 1 lost=0"]
   })
 }
+
+test "a waiting reader gets an offered message at once" {
+  with_server(() => {
+    expect send("ann", "subscribe news 1 drop\nnext 60000\n") == "ok reader=1\n"
+    expect offer("pam", "news", "1", "0 refuse") == "ok readers=1 short=0\n"
+    expect send_briefly("ann", "") == delivery("1")
+  })
+}
+
+test "a forced message that waited for a reader's next goes in as soon as that's answered" {
+  with_full_reader(() => {
+    expect offer("pam", "news", "1", "9000 refuse") == ""
+    expect offer("quin", "news", "x".repeat(4097), "9000 force") == ""
+    wait(100ms)  // The senders have just checked for a shutdown, which mustn't be what wakes them.
+    asks_twice = each(true, false)
+    expect send("ann", if asks_twice { "next\nnext\n" } else { "next\n" })
+      == delivery("0") + if asks_twice { delivery("1") } else { "" }
+    expect send_briefly("quin", "") == "ok readers=1 short=1\n"
+    expect send("ann", "next\n") == "none lost={if asks_twice { 1 } else { 2 }}\n"
+  })
+}
