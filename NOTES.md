@@ -60,8 +60,8 @@ None.
   A `refuse` offer is then refused at once, and a `force` offer waits only for the others.
 - Rule 8 holds for a forced message as for a `publish`, even if the reader is lagging. So it waits for
   the broker to answer that reader, but never for a client.
-- An offer joins its topic's queue after any publishes that are waiting under rule 8, so a stream of
-  offers can't keep them waiting. Its time runs meanwhile.
+- An offer joins its topic's queue after any publishes that are waiting under rule 8, and its time
+  runs meanwhile. So only offers that came before such a publish can take the room ahead of it.
 - An offer is withdrawn by a shutdown, or when its sender is disconnected for not paying. Once a
   shutdown has begun, no offer goes in, even one that has room.
 - Closing the sending side doesn't withdraw an offer. A reset ends the connection within half a

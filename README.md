@@ -3,8 +3,8 @@
 A TCP broker that keeps one copy of each message in a fixed pool of 4096-byte pages. Each reader has
 an allowance from the pool, and a message's pages are charged in equal shares to those who have yet
 to read it, so the shares rise as faster readers finish. A reader who can't pay loses its oldest
-messages or is disconnected, as it chose when it subscribed. Nothing is saved, and there's no
-sign-in.
+messages or is disconnected, as it chose when it subscribed. A publisher can wait for room, so that
+it harms no reader. Nothing is saved, and there's no sign-in.
 
 ## Running it
 
@@ -47,8 +47,9 @@ A command is a line of up to 256 bytes. Commands may be pipelined, and are answe
 |-|-|
 | `subscribe TOPIC PAGES drop` or `subscribe TOPIC PAGES disconnect` | `ok reader=ID`. The connection reads that topic from now until it closes, with an allowance of PAGES |
 | `publish TOPIC SIZE`, then SIZE bytes and a newline | `ok readers=N`. Any connection may publish, and it costs the publisher nothing |
+| `offer TOPIC SIZE MS refuse` or `offer TOPIC SIZE MS force`, then SIZE bytes and a newline | `ok readers=N short=K` or `error no-room short=K`. It's a publish that waits up to MS, at most 60000, for its readers to have room |
 | `next`, or `next MS` to wait up to 60000 ms | `message SIZE lost=N`, then the bytes and a newline, or `none lost=N`. The reader stops paying for that message. N counts those that it lost since its last `next` |
-| `stats` | A `pool` line, and then a `reader` line for each reader, as above. Amounts are in pages |
+| `stats` | A `pool` line, and then a `reader` line for each reader, as above. Amounts are in pages. A lagging reader's line ends in ` lagging` |
 
 To keep up with bursts, a reader can send many `next MS` commands ahead. A publish then waits for
 the broker to answer them, if it would otherwise take that reader past its allowance. It never waits
@@ -58,19 +59,38 @@ A topic is 1 to 128 visible ASCII characters. A message is up to 65536 bytes, an
 at least one.
 
 `error CODE` refuses one command: `already-subscribed`, `not-subscribed`, `allowance-too-large`,
-`pool-exhausted` or `address-over-quota`. `bye CODE` ends the connection: `cannot-pay`,
+`pool-exhausted`, `address-over-quota` or `no-room`. `bye CODE` ends the connection: `cannot-pay`,
 `bad-command`, `too-long`, `idle`, `server-full` or `shutting-down`.
 
 Charges are counted in 720720ths of a page, which divide exactly among up to 16 readers of a topic.
 Among more, `stats` rounds each share up or down to one of those, and the total is still exact.
 Whether a reader can pay is always decided by its exact share.
 
+### Offers
+A reader is *short* if its whole backlog plus the offered message, with no sharing counted, exceeds
+its allowance. An offer goes in as soon as no reader of its topic is short, and after the topic's
+earlier offers. Until then it holds up its own connection's later commands and the topic's later
+offers. K is the number of readers that were short when it went in or was refused.
+
+| | `refuse` | `force` |
+|-|-|-|
+| When its time runs out, whatever is ahead of it | It's refused | It goes in as a `publish` would |
+| If a short reader is lagging | It waits for that reader | It waits only for the others |
+| If a short reader can't make room, because the message exceeds its allowance or it sent the offer | It's refused at once | It waits only for the others |
+
+A reader that's short when a forced message goes in is *lagging*, until a `next` of its own leaves or
+finds its backlog empty.
+
+A sender may close its sending side and still get its replies. A waiting offer is withdrawn by a
+shutdown, by its sender's being disconnected for not paying, or by a reset of its connection.
+
 ## Memory outside the pool
 Keeping track of the pages takes about 8% more than the pool's size, and there are 16 spare pages,
 which hold a new message while its readers are billed. Each connection also has buffers for one
 command and one reply, for which the broker allows 256 KiB, and 256 bytes for each of
 `--max-clients`, since `stats` has a line for every reader. That's 512 KiB by default, or 512 MiB for
-all of the connections, and it won't start without the memory for that.
+all of the connections, and it won't start without the memory for that. A waiting offer is its
+connection's one command, so it counts there and not in the pool.
 
 With the defaults it starts within 16 MiB of the pool's size, at 72 MiB. The most that has
 been measured is 277 MiB, with 1000 readers blocked on `stats` replies that they didn't read.
@@ -80,7 +100,8 @@ The check at the start doesn't count that, but a container's limit does. The bro
 buffers small, so a connection carries at most about 128 KiB in each round trip.
 
 ## What's proved, and what's tested
-These are proved of the broker's state, for any run of subscribes, publishes, reads and departures:
+These are proved of the broker's state, for any run of subscribes, publishes, offers that go in, reads
+and departures:
 - A `stats` report lists each reader once, and its charges add up exactly to the pages that are
   missing from the pool. Each is that reader's equal share of the pages that it holds, rounded up or
   down to a 720720th.
@@ -88,6 +109,9 @@ These are proved of the broker's state, for any run of subscribes, publishes, re
   page holds more than 4096 bytes.
 - A reader whose backlog fits its allowance, counting any new message, stays subscribed and keeps
   those same messages, whatever anyone else does. Its own `next` costs it only the one message.
+- An offered message that goes in with `short=0` costs no reader anything that it had, and leaves
+  every backlog on its topic within its allowance. So the rule above goes on protecting them. K is
+  exactly the number of readers that were short as it went in.
 - A reader loses something only when it can't pay its exact share, and no more than it has to: no
   other choice of losses that lets everyone pay would have left it more.
 - A reader that chose `drop` loses only its oldest messages, and is never disconnected for not
@@ -103,14 +127,25 @@ These are proved of the broker's state, for any run of subscribes, publishes, re
   bytes times its number of lines, given names of up to 128 bytes.
 - No index or sum in the program goes out of range, apart from counting past 2^63.
 
-Apart from the last two, the proofs stop at `Broker`, in broker.stet. They rely on the claims of
-Stet's own libraries. These are only tested:
+Apart from the last two, those proofs stop at `Broker`, in broker.stet. These are proved of the
+function that decides what to do next with a topic's waiting offers, in offers.stet:
+- It leaves them all waiting just if none can go in, is out of time or is waiting in vain.
+- It lets an offer in only if it's first and has no reader to wait for, or if it's a `force` offer
+  that's out of time. A `refuse` offer is never let in while a reader is short, or out of turn.
+- It refuses only `refuse` offers that can't go in, and that are out of time or waiting in vain.
+
+The proofs rely on the claims of Stet's own libraries. These are only tested:
+- **The queues of offers.** The hub has to ask for that decision after every change and when an
+  offer's time runs out, and carry it out once. That, withdrawals, who is lagging, and that an offer
+  changes nothing until it goes in are compared with a plain model in src/hub.tests.
 - **The connections.** Reading commands, passing them to the broker, the text of replies, waiting,
   waking an evicted reader, timeouts, slow readers, shutdown and clients that act at once are tested
   on a simulated network. Telling a local address from a remote one has unit tests.
 - **Memory outside the pool.** test/memory.stet checks the built broker against the bounds above,
-  with the pool full and every reader blocked. It's skipped on a machine without /proc.
-- **Bursts.** test/bursts.stet checks that readers who have asked ahead lose nothing.
+  with the pool full and every reader blocked, and with the largest offer waiting on every
+  connection. It's skipped on a machine without /proc.
+- **Bursts.** test/bursts.stet checks that readers who have asked ahead lose nothing, and
+  test/offers.stet that slow readers lose nothing of a stream of offers.
 - **Full size.** test/run.stet fills the pool with the largest messages, for 1000 readers.
 
 The broker is also compared with a plain model that bills each message separately, which checks the
@@ -121,7 +156,9 @@ one pass over the topic's readers for each round of losses. The slowest that has
 chain in which each disconnection causes the next: about 30 ms for 1000 readers, and 250 ms for 4090.
 Each `next` is such a pass, so one message takes about as long as that to reach that many readers.
 Nothing limits a client's pace either: 1000 readers that ask for `stats` at once delay the rest by
-about 400 ms.
+about 400 ms. While offers wait, each change to their topic also takes a pass over them. 4090 of the
+largest delay the rest by up to 1.3 s if they arrive at once, and by 200 ms if they're settled at
+once.
 
 ## The code
 | In src/ | |
@@ -130,7 +167,8 @@ about 400 ms.
 | billing.stet, fraction.stet | Each reader's charge, from the sizes of the backlogs |
 | topic.stet | A topic's readers, and what happens to those who can't pay |
 | broker.stet | All of the topics, and the granting of allowances |
-| hub.stet | Shares the broker among connections, wakes them, and has publishers take turns |
+| offers.stet | When an offer goes in, waits or is refused |
+| hub.stet | Shares the broker among connections, wakes them, has publishers take turns, and keeps the waiting offers |
 | protocol.stet, talk.stet | The wire format, and one connection's loop |
 | shares.stet, message_lists.stet, fairness.stet | What the claims mean by a share, a backlog's messages and a fair loss. None of this runs |
 | proofs/ | Lemmas |

@@ -1,4 +1,5 @@
-// Shares the broker among the connections, and wakes the ones that a change affects.
+// Shares the broker among the connections, wakes the ones that a change affects, and keeps the
+// offers that are waiting for room.
 import semaphore { Semaphore }
 import tasks
 import server/listener
