@@ -1,7 +1,11 @@
 # Notes
 
 ## Open questions about the spec
-None.
+- **What should a `resize` to less than my backlog do?** The ticket gives no refusal for it, so it's
+  granted, and if I then can't pay, I lose what I chose to. But where my messages all went in with
+  `short=0`, that would break rule 9, which the ticket doesn't lift. So there it's refused, with a new
+  code, `backlog-too-large`. Should rule 9 give way to my own `resize`? Or should every such `resize`
+  be refused, so that none can cost anyone a message?
 
 ## Rules that must always hold
 1. The charges add up exactly to the pages in use.
@@ -22,6 +26,9 @@ None.
 10. An offer that's waiting, refused or withdrawn takes no page, changes no charge and reaches no
     reader. The broker keeps to its stated memory bounds however many are waiting.
 11. An offer is never left waiting once it can go in or its time is up, and it goes in at most once.
+12. A `resize` that's refused changes nothing.
+13. Pages that I hand back can be granted to anyone at once, and when I ask for more, only the extra
+    pages have to be available.
 
 ## Other rules
 - A client is one connection, reads one topic and doesn't sign in. So anyone who can connect may
@@ -32,7 +39,7 @@ None.
 - There's no limit on a client's pace, or on delay.
 - A message that's published to a topic with no readers isn't kept.
 - An allowance is reserved in full, even while it's unused. It goes back to the pool when its
-  connection ends, or at once when its reader is disconnected for not paying.
+  connection ends, or at once when its reader hands it back or is disconnected for not paying.
 - Another machine's address (for IPv6, its /48) may hold half of the pool across its connections, or
   the largest allowance if that's more. Clients on the broker's own machine have no such quota.
 - A message counts as read when `next` takes it. It isn't sent again if the connection then fails.
@@ -66,3 +73,14 @@ None.
   shutdown has begun, no offer goes in, even one that has room.
 - Closing the sending side doesn't withdraw an offer. A reset ends the connection within half a
   second, which withdraws its offer if that's still waiting.
+
+## Other rules, for resizing
+- A reader keeps its id, topic and policy, its count of lost messages, and whether it's lagging.
+- The limits on an allowance are those of `subscribe`, with the new one counted in place of the old.
+  Asking for the allowance that I have, or for less that still covers my backlog, always succeeds.
+- If my backlog fits my allowance and all of it went in with `short=0`, I can't resize to less than
+  that backlog, even if sharing would cover it for now (rule 9). I can once I've read enough.
+- Any other backlog is billed against the new allowance at once. If I can't pay, I lose my oldest
+  messages, or get `ok` and then `bye cannot-pay`. That raises the others' shares, as a read would.
+- Waiting offers are judged by the new allowance at once. So a larger one can let an offer in, and a
+  smaller one can leave me unable to make room for it.
