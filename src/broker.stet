@@ -171,6 +171,16 @@ fn Broker.is_over_quota(self, origin: Origin, allowance: Allowance) -> Bool {
   allowance > room
 }
 
+// Fails unless a client that holds `held` pages may have a larger allowance in their place.
+fn Broker.check_limits(self, origin: Origin, allowance: Allowance, held: Pages) fails Refusal {
+  require held < allowance
+
+  extra = allowance - held
+  if allowance > @max_allowance { fail Refusal.allowance_too_large }
+  if @is_over_quota(origin, extra) { fail Refusal.address_over_quota }
+  if @granted_pages() + extra > @pool_pages { fail Refusal.pool_exhausted }
+}
+
 pub fn Broker.subscribe(
   edit self,
   name: Str,
@@ -203,13 +213,22 @@ pub fn Broker.subscribe(
 
   claim terminates
 
-  if allowance > @max_allowance { fail Refusal.allowance_too_large }
-  if @is_over_quota(origin, allowance) { fail Refusal.address_over_quota }
-  if @granted_pages() + allowance > @pool_pages { fail Refusal.pool_exhausted }
+  @check_limits(origin, allowance, held: 0)
   @last_id += 1
   @topics.get_or_insert(name, Topic())
     .join(edit @pool, Reader { id: @last_id, origin, allowance, policy })
   @last_id
+}
+
+// Returns false if the reader had already been disconnected.
+pub fn Broker.resize(edit self, name: Str, id: ReaderId, allowance: Allowance) -> Bool
+    fails Refusal {
+  reader = @reader(name, id) else return false
+  if allowance > reader.allowance { @check_limits(reader.origin, allowance, reader.allowance) }
+  edit entry = @topics.get(name) else panic("the reader is on this topic")
+  entry.resize(edit @pool, id, allowance)
+  if entry.readers.is_empty() { _ = @topics.swap_remove(name) }
+  true
 }
 
 // It's safe to call this for a reader that has already gone.

@@ -13,8 +13,20 @@ type Step =
   | subscribe(Name, SmallAllowance, Policy)
   | publish(Name, Body)
   | admit(Name, Body)
+  | resize(u8, SmallAllowance)
   | next(u8)
   | leave(u8)
+
+fn refusal_of_resize(
+  edit broker: Broker,
+  name: Str,
+  id: ReaderId,
+  allowance: Allowance,
+) -> Refusal? {
+  was_there = broker.resize(name, id, allowance) catch refusal { return refusal }
+  expect was_there
+  none
+}
 
 fn take_step(edit broker: Broker, edit model: Model, step: Step) {
   match step {
@@ -37,6 +49,16 @@ fn take_step(edit broker: Broker, edit model: Model, step: Step) {
     :admit(name, body) => {
       sent = numbered_message(body, model.sent.size)
       expect broker.admit(name.name, sent.bytes) == model.admit(name, sent)
+    }
+    :resize(from_newest, allowance) => {
+      at = model.position(from_newest) else return
+      name = model.members[at].name
+      if model.members[at].is_connected {
+        expect refusal_of_resize(edit broker, name.name, at + 1, allowance)
+          == model.resize(at, allowance, model_max_allowance)
+      } else {
+        expect not broker.resize(name.name, at + 1, allowance)
+      }
     }
     :next(from_newest) => {
       at = model.position(from_newest) else return
@@ -67,12 +89,13 @@ test "the broker agrees with a plain model" (steps: List<Step>) {
 // Generated steps seldom fill the pool, so these are weighted toward many readers who fall behind.
 fn crowded_step(edit rng: random.Rng) -> Step {
   name: Name = if rng.below(8) == 0 { :sport } else { :news }
-  match rng.below(22) {
+  match rng.below(25) {
     0..=3 => :subscribe(name, 1 + rng.below(3), Policy.all[rng.below(2)])
     4..=7 => :publish(name, :short)
     8..=10 => :publish(name, Body.all[rng.below(5)])
     11..=17 => :next(u8(rng.below(8)))
     18..=19 => :leave(u8(rng.below(40)))
+    20..=22 => :resize(u8(rng.below(8)), 1 + rng.below(6))
     else => :admit(name, Body.all[rng.below(5)])
   }
 }
@@ -112,6 +135,30 @@ test "another machine can always have the largest allowance" {
   var broker = Broker(12, 9)
   expect broker.subscribe("news", :remote(1), 9, :drop) == 1
   expect broker.subscribe("news", :remote(1), 1, :drop) fails :address_over_quota
+}
+
+test "a resize counts against its address in place of the old allowance" {
+  var broker = Broker(12, 5)
+  first = broker.subscribe("news", :remote(1), 3, :drop)
+  second = broker.subscribe("sport", :remote(1), 2, :drop)
+  expect broker.resize("news", first, 4)
+  for _ in 0..2 { _ = broker.subscribe("news", :this_machine, 3, :drop) }
+
+  // The pool is exhausted too, so these also show the order of the refusals.
+  expect broker.resize("news", first, 6) fails :allowance_too_large
+  expect broker.resize("news", first, 5) fails :address_over_quota
+  expect broker.resize("news", first, 4)
+  expect broker.resize("sport", second, 1)
+  expect broker.resize("news", first, 5)
+}
+
+test "a topic is forgotten when a resize leaves its last reader unable to pay" {
+  var broker = Broker(4, 2)
+  id = broker.subscribe("news", :this_machine, 2, :disconnect)
+  for number in 1..=2 { _ = broker.publish("news", [u8(number)]) }
+  expect broker.resize("news", id, 1)
+  expect broker.topics.is_empty() and broker.report().used_pages == 0
+  expect not broker.resize("news", id, 2)
 }
 
 test "a reader gets its message, even if the read ends with all of the topic's readers gone" {

@@ -2,7 +2,7 @@
 // keeps a list of messages for each reader, divides each message's cost separately, and takes one
 // thing at a time from a reader who can't pay.
 import ./billing { parts_per_page }
-import ./broker { Pages, Receipt, Report }
+import ./broker { Pages, Receipt, Refusal, Report }
 import ./topic { Delivery, Policy }
 
 const unit: i128 = 9_690_712_164_777_231_700_912_800  // Every number up to 60 divides this.
@@ -112,6 +112,15 @@ pub fn Model.next(edit self, at: Int) -> Delivery? {
   Delivery { message: oldest.map(number => @sent[number].bytes), lost }
 }
 
+// Returns why it's refused, if it is.
+pub fn Model.resize(edit self, at: Int, allowance: Int, max_allowance: Int) -> Refusal? {
+  if allowance > max_allowance { return :allowance_too_large }
+  if @granted() - @members[at].allowance + allowance > @pool { return :pool_exhausted }
+  @members[at].allowance = allowance
+  @settle()
+  none
+}
+
 pub fn Model.position(self, from_newest: u8) -> Int? {
   if @members.is_empty() { return none }
   @members.size - 1 - Int(from_newest) % @members.size
@@ -124,6 +133,7 @@ pub fn expect_agreement(report: Report, model: Model) {
   for account in report.accounts {
     member = model.members[account.reader.id - 1]
     expect member.is_connected and account.topic == member.name.name
+    expect account.reader.allowance == member.allowance and account.reader.policy == member.policy
     expect account.reader.backlog == model.backlog(member)
     expect account.reader.is_lagging == member.is_lagging
     expect account.reader.lost == member.lost

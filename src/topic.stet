@@ -181,6 +181,15 @@ pub fn Topic.leave(edit self, edit pool: Pool, id: ReaderId) {
   settle(edit @readers, edit @log, edit pool)
 }
 
+// A smaller allowance may leave the reader unable to pay.
+pub fn Topic.resize(edit self, edit pool: Pool, id: ReaderId, allowance: Allowance) {
+  for edit reader in @readers {
+    if reader.id == id { reader.allowance = allowance }
+  }
+
+  settle(edit @readers, edit @log, edit pool)
+}
+
 pub fn Topic.publish(edit self, edit pool: Pool, message: Message) {
   require pages_for(message) <= pool.size(), @used_pages() <= max_pool_pages
   claim is_settled(after_publish((old self).inboxes(), message), @inboxes())
