@@ -19,6 +19,7 @@ pub table Refusal     | code: Str {
   allowance_too_large | "allowance-too-large"
   address_over_quota  | "address-over-quota"
   pool_exhausted      | "pool-exhausted"
+  backlog_too_large   | "backlog-too-large"
 }
 
 // Nobody is charged more than the largest allowance.
@@ -193,6 +194,7 @@ pub fn Broker.subscribe(
     some(:allowance_too_large) => fails :allowance_too_large
     some(:address_over_quota) => fails :address_over_quota
     some(:pool_exhausted) => fails :pool_exhausted
+    some(:backlog_too_large) => false
   }
 
   claim if succeeds {
@@ -226,6 +228,9 @@ pub fn Broker.resize(edit self, name: Str, id: ReaderId, allowance: Allowance) -
   reader = @reader(name, id) else return false
   if allowance > reader.allowance { @check_limits(reader.origin, allowance, reader.allowance) }
   edit entry = @topics.get(name) else panic("the reader is on this topic")
+
+  // Sharing doesn't count here, since it ends whenever the others read or leave.
+  if allowance < reader.backlog and entry.has_promised(reader) { fail Refusal.backlog_too_large }
   entry.resize(edit @pool, id, allowance)
   if entry.readers.is_empty() { _ = @topics.swap_remove(name) }
   true
@@ -306,8 +311,14 @@ pub fn Broker.admit(edit self, name: Str, message: Message) -> Receipt {
   claim terminates
 
   short = @short_count(name, pages_for(message))
+  promised = (@topics.get(name)?.promised_pages else 0) + pages_for(message)
   if edit @topics.get(name) is some(entry) { entry.mark_lagging(pages_for(message)) }
-  Receipt { readers: @publish(name, message), short }
+  readers = @publish(name, message)
+  if short == 0 and edit @topics.get(name) is some(entry) {
+    entry.promise(min(promised, entry.used_pages()))
+  }
+
+  Receipt { readers, short }
 }
 
 // Returns none if the reader has been disconnected.

@@ -137,6 +137,47 @@ test "another machine can always have the largest allowance" {
   expect broker.subscribe("news", :remote(1), 1, :drop) fails :address_over_quota
 }
 
+// This doesn't use the model, which shares the broker's idea of which resizes are safe.
+test "no run of resizes costs anyone a message, if all of them went in with nobody short" {
+  var rng = random.new(u64(each(0..100))), broker = Broker(20, 5)
+  for id in 1..=4 {
+    _ = broker.subscribe("news", :this_machine, id, Policy.all[rng.below(2)])
+  }
+
+  for number in 0..300 {
+    id = 1 + rng.below(4)
+    sent = numbered_message(Body.all[rng.below(5)], number)
+    match rng.below(3) {
+      0 => {
+        _ = refusal_of_resize(edit broker, "news", id, 1 + rng.below(5))
+      }
+      1 => { expect broker.next("news", id)?.lost == 0 }
+      else => if broker.short_count("news", pages_for(sent.bytes)) == 0 {
+        _ = broker.admit("news", sent.bytes)
+      }
+    }
+
+    expect broker.readers("news").count(reader => reader.lost == 0) == 4
+  }
+}
+
+test "a backlog is only promised while all of it went in with nobody short" {
+  var broker = Broker(8, 4)
+  ids = [0, 1].map(_ => broker.subscribe("news", :this_machine, 4, :drop))
+  _ = broker.publish("news", ['p'])
+  for _ in 0..3 { _ = broker.admit("news", ['o']) }
+  _ = broker.next("news", ids[0])
+  expect broker.resize("news", ids[0], 2) fails :backlog_too_large
+  expect broker.resize("news", ids[1], 2)
+
+  // That one now relies on sharing, and may still keep its allowance or change it.
+  expect broker.reader("news", ids[1])?.backlog == 3
+  expect broker.resize("news", ids[1], each(1, 2, 3))
+
+  _ = broker.publish("news", ['p'])
+  expect broker.resize("news", ids[0], 2)
+}
+
 test "a resize counts against its address in place of the old allowance" {
   var broker = Broker(12, 5)
   first = broker.subscribe("news", :remote(1), 3, :drop)

@@ -31,7 +31,12 @@ pub data Member {
 }
 
 // A member's id is its position plus one.
-pub data Model { pool: Pages, sent: List<Sent> = [], members: List<Member> = [] }
+pub data Model {
+  pool: Pages,
+  sent: List<Sent> = [],
+  members: List<Member> = [],
+  had_room: Set<Int> = Set(),  // the positions in `sent` of the offers that went in with `short=0`
+}
 
 fn Model.holders(self, message: Int) -> Int { @members.count(member => member.unread.has(message)) }
 
@@ -99,6 +104,7 @@ pub fn Model.publish(edit self, name: Name, sent: Sent) -> Size {
 pub fn Model.admit(edit self, name: Name, sent: Sent) -> Receipt {
   short = @short_readers(name, sent)
   for at in short { @members[at].is_lagging = true }
+  if short.is_empty() { @had_room.add(@sent.size) }
   Receipt { readers: @publish(name, sent), short: short.size }
 }
 
@@ -114,8 +120,13 @@ pub fn Model.next(edit self, at: Int) -> Delivery? {
 
 // Returns why it's refused, if it is.
 pub fn Model.resize(edit self, at: Int, allowance: Int, max_allowance: Int) -> Refusal? {
+  member = @members[at]
   if allowance > max_allowance { return :allowance_too_large }
-  if @granted() - @members[at].allowance + allowance > @pool { return :pool_exhausted }
+  if @granted() - member.allowance + allowance > @pool { return :pool_exhausted }
+  if allowance < @backlog(member) <= member.allowance and member.unread.all(n => @had_room.has(n)) {
+    return :backlog_too_large
+  }
+
   @members[at].allowance = allowance
   @settle()
   none

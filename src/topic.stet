@@ -37,7 +37,13 @@ pub fn Reader.is_short(self, pages: MessagePages) -> Bool { @backlog + pages > @
 pub data Delivery { message: List<u8>?, lost: Int }
 
 // The readers are kept in order of their backlogs, as billing needs them.
-pub type Topic { pub readonly readers: List<Reader> = [], log: Log = Log() }
+pub type Topic {
+  pub readonly readers: List<Reader> = [],
+  log: Log = Log(),
+
+  // How many of the newest pages all went in with nobody short. Some may have been freed since.
+  pub readonly promised_pages: Size = 0,
+}
   claim is_ascending(backlogs(@readers))
   // The topic holds the pages that someone has yet to read, and no others.
   claim @log.size() == longest_backlog(@readers)
@@ -209,9 +215,18 @@ pub fn Topic.publish(edit self, edit pool: Pool, message: Message) {
   }
 
   @log.append(edit pool, message)
+  @promised_pages = 0
   for edit reader in @readers { reader.backlog += pages_for(message) }
   prove inboxes_of(@readers, @log.messages) == after_publish((old self).inboxes(), message)
   settle(edit @readers, edit @log, edit pool)
+}
+
+// Records that this many of the newest pages went in with nobody short.
+pub fn Topic.promise(edit self, pages: Size) { @promised_pages = pages }
+
+// Whether the reader has been promised that it won't lose any of its backlog, which is rule 9.
+pub fn Topic.has_promised(self, reader: Reader) -> Bool {
+  reader.backlog <= @promised_pages and reader.backlog <= reader.allowance
 }
 
 // Marks each reader that's short of room for a message.
