@@ -28,6 +28,7 @@ fn on_offer(id: OfferId) -> tasks.Notify { offer_changed.derive(id) }
 // The broker is edited in place, since a draft of it would be a second copy of the messages.
 pub shared port Hub = SharedBroker {
   subscribe,
+  resize,
   leave,
   line_up,
   would_overrun,
@@ -136,6 +137,16 @@ fn SharedBroker.subscribe(
   id = @broker.subscribe(name, origin, allowance, policy)
   @settle_offers(name)
   id
+}
+
+// Returns false if the reader had already been disconnected.
+fn SharedBroker.resize(edit self, name: Str, id: ReaderId, allowance: Allowance) -> Bool
+    fails Refusal {
+  reader_count = @broker.reader_count(name)
+  was_there = @broker.resize(name, id, allowance)
+  @handle_evictions(name, reader_count)
+  @settle_offers(name)
+  was_there
 }
 
 fn SharedBroker.leave(edit self, name: Str, id: ReaderId) {

@@ -14,6 +14,7 @@ type Step =
   | subscribe(Name, SmallAllowance, Policy)
   | publish(Name, Body)
   | offer(Name, Body, Fallback, Seconds, sender: u8?)
+  | resize(u8, SmallAllowance)
   | next(u8)
   | leave(u8)
   | withdraw(u8)
@@ -87,6 +88,12 @@ fn Desk.free_member(self, from_newest: u8) -> Int? {
   if @waiting.any(offered => offered.sender == at) { none } else { at }
 }
 
+fn refusal_of_resize(name: Str, id: ReaderId, allowance: Allowance) -> Refusal? {
+  was_there = Hub.resize(name, id, allowance) catch refusal { return refusal }
+  expect was_there
+  none
+}
+
 // Returns the topic that the step changed.
 fn take_step(edit desk: Desk, edit tickets: List<Ticket>, step: Step, number: Int) -> Name? {
   match step {
@@ -110,6 +117,18 @@ fn take_step(edit desk: Desk, edit tickets: List<Ticket>, step: Step, number: In
       ends = desk.now + seconds
       desk.waiting.push(Offered { id: ticket.id, name, sent, fallback, ends, sender: at })
       tickets.push(ticket)
+      name
+    }
+    :resize(from_newest, allowance) => {
+      at = try desk.free_member(from_newest)
+      name = desk.model.members[at].name
+      if desk.model.members[at].is_connected {
+        expect refusal_of_resize(name.name, at + 1, allowance)
+          == desk.model.resize(at, allowance, 5)
+      } else {
+        expect not Hub.resize(name.name, at + 1, allowance)
+      }
+
       name
     }
     :next(from_newest) => {
@@ -165,13 +184,14 @@ fn busy_step(edit rng: random.Rng) -> Step {
   name: Name = if rng.below(4) == 0 { :sport } else { :news }
   body: Body = if rng.below(2) == 0 { :short } else { Body.all[rng.below(5)] }
   sender: u8? = if rng.below(3) == 0 { u8(rng.below(4)) } else { none }
-  match rng.below(30) {
+  match rng.below(34) {
     0..=1 => :subscribe(name, 1 + rng.below(5), Policy.all[rng.below(2)])
     2..=3 => :publish(name, body)
     4..=13 => :offer(name, body, Fallback.all[rng.below(2)], rng.below(4), sender)
     14..=24 => :next(u8(rng.below(6)))
     25..=26 => :leave(u8(rng.below(8)))
     27 => :withdraw(u8(rng.below(4)))
+    28..=31 => :resize(u8(rng.below(6)), 1 + rng.below(5))
     else => :wait_a_second
   }
 }
