@@ -770,3 +770,89 @@ test "a forced message that waited for a reader's next goes in as soon as that's
     expect send("ann", "next\n") == "none lost={if asks_twice { 1 } else { 2 }}\n"
   })
 }
+
+fn with_small_pool(scenario: fn()) {
+  with_options(["--pages", "8", "--max-allowance", "6"], scenario)
+}
+
+fn expect_resize(connection: Str, pages: Int) {
+  expect send(connection, "resize {pages}\n") == "ok allowance={pages}\n"
+}
+
+fn expect_refusal(connection: Str, pages: Int, code: Str) {
+  before = stats()
+  expect send(connection, "resize {pages}\n") == "error {code}\n"
+  expect stats() == before
+}
+
+test "a reader can change its allowance, or ask for the one that it has" {
+  with_small_pool(() => {
+    expect send("ann", "subscribe a 2 drop\n") == "ok reader=1\n"
+    for _ in 0..2 { expect_resize("ann", 5) }
+    expect stats() == """
+      pool pages=8 page-size=4096 granted=5 used=0 readers=1
+      reader 1 topic=a policy=drop allowance=5 backlog=0 charge=0
+
+      """
+
+    expect_resize("ann", 1)
+    expect stats().contains(" granted=1 ")
+  })
+}
+
+test "a reader keeps its backlog as it grows, and has room for more" {
+  with_small_pool(() => {
+    subscribe("ann", "b 2 disconnect")
+    publish("b", ["1", "2"])
+    expect_resize("ann", 4)
+    publish("b", ["3", "4"])
+    expect stats().ends_with(" policy=disconnect allowance=4 backlog=4 charge=4\n")
+    for text in ["1", "2", "3", "4"] { expect send("ann", "next\n") == delivery(text) }
+  })
+}
+
+test "only the extra pages have to be available, and a refusal changes nothing" {
+  with_small_pool(() => {
+    subscribe("ann", "c 5 drop")
+    subscribe("bob", "d 2 drop")
+    expect_refusal("ann", 7, "allowance-too-large")
+    expect_resize("ann", 6)
+    expect_refusal("bob", 3, "pool-exhausted")
+    expect stats().contains(" granted=8 ")
+    expect_resize("bob", 2)
+  })
+}
+
+test "pages that are handed back can be granted at once" {
+  with_small_pool(() => {
+    subscribe("ann", "e 6 drop")
+    expect send("bob", "subscribe e 4 drop\n") == "error pool-exhausted\n"
+    expect_resize("ann", 4)
+    subscribe("bob", "e 4 drop")
+    expect_refusal("ann", 5, "pool-exhausted")
+    close("ann")
+    expect stats().contains(" granted=4 ")
+  })
+}
+
+test "a larger allowance doesn't bring back what was lost" {
+  with_small_pool(() => {
+    subscribe("ann", "f 1 drop")
+    publish("f", ["1", "2", "3"])
+    expect_resize("ann", 3)
+    publish("f", ["4"])
+    expect send("ann", "next\n".repeat(3))
+      == "message 1 lost=2\n3\n" + delivery("4") + "none lost=0\n"
+  })
+}
+
+test "only a reader can resize, and a bad resize closes the connection" {
+  with_small_pool(() => {
+    expect_refusal("ann", 1, "not-subscribed")
+    subscribe("ann", "g 1 drop")
+    for i, line in ["resize", "resize 0", "resize -1", "resize two", "resize 2 drop"] {
+      subscribe("bad-{i}", "g 1 drop")
+      expect last_words("bad-{i}", "{line}\n") == "bye bad-command\n"
+    }
+  })
+}

@@ -16,6 +16,7 @@ pub type TopicName = Text
 
 pub type Command =
   | subscribe(topic: TopicName, allowance: Allowance, policy: Policy)
+  | resize(allowance: Allowance)
   | publish(topic: TopicName, size: Size)
   | offer(topic: TopicName, size: Size, wait: Duration, fallback: Fallback)
   | next(wait: Duration)
@@ -23,11 +24,9 @@ pub type Command =
 
 pub fn parse_command(line: [u8]) -> Command? {
   match (try line.utf8()).words().list() {
-    ["subscribe", topic, pages, policy] => :subscribe(
-      try TopicName.of(topic),
-      try Allowance.of(try pages.parse_digits(10)),
-      try Policy.from_name(policy),
-    )
+    ["subscribe", topic, pages, policy] =>
+      :subscribe(try TopicName.of(topic), try parse_allowance(pages), try Policy.from_name(policy))
+    ["resize", pages] => :resize(try parse_allowance(pages))
     ["publish", topic, size] =>
       :publish(try TopicName.of(topic), try Size.of(try size.parse_digits(10)))
     ["offer", topic, size, wait, fallback] => :offer(
@@ -42,6 +41,8 @@ pub fn parse_command(line: [u8]) -> Command? {
     else => none
   }
 }
+
+fn parse_allowance(word: Str) -> Allowance? { Allowance.of(try word.parse_digits(10)) }
 
 fn parse_wait(word: Str) -> Duration? { Duration.from_ms(try WaitMs.of(try word.parse_digits(10))) }
 

@@ -4,6 +4,7 @@ expect in_pages(3 * parts_per_page / 2) == "3/2"
 expect in_pages(1) == "1/720720"
 
 expect parse_command("subscribe a/b.c 3 disconnect") == :subscribe("a/b.c", 3, :disconnect)
+expect parse_command("resize 16777216") == :resize(1 << 24)
 expect parse_command("offer news 5 60000 force") == :offer("news", 5, 60s, :force)
 
 test "a line with a missing or bad part isn't a command" {
@@ -15,6 +16,8 @@ test "a line with a missing or bad part isn't a command" {
     "subscribe news 99999999999999999999 drop",
     "subscribe news 3 wait",
     "subscribe n\x1bws 3 drop",
+    "resize +1",
+    "resize 16777217",
     "publish news",
     "publish news -1",
     "offer news 1 0",

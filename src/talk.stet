@@ -92,6 +92,7 @@ fn run_command(edit connection: Connection, edit membership: Membership?, origin
     :subscribe(name, allowance, policy) => {
       connection.send(subscribe(edit membership, name, origin, allowance, policy))
     }
+    :resize(allowance) => connection.send(resize(membership, allowance))
     :publish(name, size) => publish(edit connection, name, size)
     :offer(name, size, wait, fallback) => {
       ticket = take_offer(edit connection, membership, name, size, wait, fallback)
@@ -161,6 +162,16 @@ fn subscribe(
 
   membership = Membership { topic: name, id }
   "ok reader={id}\n"
+}
+
+fn resize(membership: Membership?, allowance: Allowance) -> Text {
+  some(member) = membership else return "error not-subscribed\n"
+  was_there = Hub.resize(member.topic, member.id, allowance) catch refusal {
+    return "error {refusal.code}\n"
+  }
+
+  if not was_there { fail Dismissal.cannot_pay }
+  "ok allowance={allowance}\n"
 }
 
 // The pool isn't touched until the whole message has arrived, so a stalled publisher holds no
