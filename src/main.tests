@@ -856,3 +856,123 @@ test "only a reader can resize, and a bad resize closes the connection" {
     }
   })
 }
+
+test "a reader that shrinks below what it can pay gives up what it chose to" {
+  with_small_pool(() => {
+    policy = each("drop", "disconnect")
+    subscribe("ann", "news 3 {policy}")
+    publish("news", ["1", "2", "3"])
+    expect send("ann", "resize 1\nnext\n")
+      == "ok allowance=1\n"
+        + if policy == "drop" { "message 1 lost=2\n3\n" } else { "bye cannot-pay\n" }
+    expect stats().contains(" granted={Int(policy == "drop")} used=0 ")
+  })
+}
+
+test "a shrink can bring down a reader that relied on sharing, but not one that could pay alone" {
+  with_server(() => {
+    subscribe("rich", "news 6 disconnect")
+    subscribe("poor", "news 2 disconnect")
+    subscribe("ann", "news 6 drop")
+    messages: List<Str> = ["1", "2", "3", "4", "5", "6"]
+    publish("news", messages)
+    expect_resize("ann", 2)  // That still covers its share.
+    expect stats().count(" backlog=6 charge=2\n") == 3
+
+    if each(true, false) { expect offer("poor", "news", "x", "60000 force") == "" }
+    expect_resize("ann", 1)
+    expect last_words("poor", "") == "bye cannot-pay\n"
+    expect send("ann", "next\n") == "message 1 lost=4\n5\n"
+    expect send("rich", "next\n".repeat(7))
+      == messages.map(text => delivery(text)).join("") + "none lost=0\n"
+  })
+}
+
+test "a reader can't shrink below a backlog that went in with short=0, until it has read enough" {
+  with_small_pool(() => {
+    subscribe("ann", "news 4 {each("drop", "disconnect")}")
+    subscribe("bob", "news 3 drop")
+    terms = each("0 refuse", "0 force")
+    for text in ["1", "2", "3"] {
+      expect offer("pam", "news", text, terms) == "ok readers=2 short=0\n"
+    }
+
+    // Two pages would cover its share, but only until the other reader had read.
+    for pages in [1, 2] { expect_refusal("ann", pages, "backlog-too-large") }
+    expect_resize("ann", 3)
+    close("bob")
+    expect send("ann", "next\nresize 2\nnext\nnext\n")
+      == delivery("1") + "ok allowance=2\n" + delivery("2") + delivery("3")
+  })
+}
+
+test "a waiting offer goes in as soon as its reader has grown" {
+  with_full_reader(() => {
+    expect offer("pam", "news", "1", each("9000 refuse", "9000 force")) == ""
+    expect send("ann", "resize 2\nnext\nnext\n")
+      == "ok allowance=2\n" + delivery("0") + delivery("1")
+    expect receive("pam") == "ok readers=1 short=0\n"
+  })
+}
+
+test "a waiting offer is settled as soon as its reader has shrunk too far to make room" {
+  with_server(() => {
+    subscribe("ann", "news 2 drop")
+    publish("news", ["0"])
+    fallback = each("refuse", "force")
+    expect offer("pam", "news", "x".repeat(4097), "9000 {fallback}") == ""
+    expect send_briefly("ann", "resize 1\n") == "ok allowance=1\n"
+    expect send_briefly("pam", "")
+      == if fallback == "refuse" { "error no-room short=1\n" } else { "ok readers=1 short=1\n" }
+  })
+}
+
+test "a resize doesn't end a reader's lagging" {
+  with_full_reader(() => {
+    expect offer("pam", "news", "1", "0 force") == "ok readers=1 short=1\n"
+    expect_resize("ann", 5)
+    expect stats().ends_with(" allowance=5 backlog=1 charge=1 lagging\n")
+  })
+}
+
+test "a resize is answered after a next that's waiting" {
+  with_small_pool(() => {
+    expect send("ann", "subscribe news 1 drop\nnext 60000\nresize 2\n") == "ok reader=1\n"
+    expect stats().contains(" granted=1 ")
+    publish("news", ["a"])
+    expect receive("ann") == delivery("a") + "ok allowance=2\n"
+  })
+}
+
+test "clients that resize and subscribe at once can't be promised the same pages" {
+  with_small_pool(() => {
+    for i in 0..2 { subscribe("reader-{i}", "news 3 drop") }
+    replies = simulate(only: [], () => tasks.map_index(3, i => {
+      send("reader-{i}", if i < 2 { "resize 5\n" } else { "subscribe news 2 drop\n" })
+    }))
+
+    expect replies.count(reply => reply == "error pool-exhausted\n") == 2
+    expect stats().contains(" granted=8 ")
+  })
+}
+
+test "of a shrink and an offer that race for the same room, just one gets it" {
+  with_small_pool(() => {
+    subscribe("ann", "news 2 disconnect")
+    expect offer("pam", "news", "1", "0 refuse") == "ok readers=1 short=0\n"
+    replies = simulate(only: [], () => tasks.map_index(2, i => {
+      if i == 0 { send("ann", "resize 1\n") } else { offer("pam", "news", "2", "0 refuse") }
+    }))
+
+    has_shrunk = replies[0] == "ok allowance=1\n"
+    expect replies.join("")
+      == if has_shrunk {
+        "ok allowance=1\nerror no-room short=1\n"
+      } else {
+        "error backlog-too-large\nok readers=1 short=0\n"
+      }
+
+    expect send("ann", "next\nnext\n")
+      == delivery("1") + if has_shrunk { "none lost=0\n" } else { delivery("2") }
+  })
+}
