@@ -60,7 +60,7 @@ pub spec fn is_settled(wanted: [Inbox], actual: [Inbox]) -> Bool {
   is_affordable(actual) and loses_only_what_it_must(wanted, actual)
 }
 
-// What the readers would have after a publish, a read or a departure, if memory were free.
+// What the readers would have after each kind of change, if memory were free.
 
 pub spec fn after_publish(inboxes: [Inbox], message: List<u8>) -> [Inbox] {
   inboxes.map(inbox => Inbox { ..inbox, messages: inbox.messages + [message] })
@@ -72,6 +72,10 @@ pub spec fn after_read(inboxes: [Inbox], id: ReaderId) -> [Inbox] {
   } else {
     inbox
   })
+}
+
+pub spec fn after_resize(inboxes: [Inbox], id: ReaderId, allowance: Int) -> [Inbox] {
+  inboxes.map(inbox => if inbox.id == id { Inbox { ..inbox, allowance } } else { inbox })
 }
 
 pub spec fn after_leave(inboxes: [Inbox], id: ReaderId) -> [Inbox] {

@@ -1,7 +1,7 @@
 // One topic: its stored messages, its readers, and what happens to a reader who can't pay.
 import ./billing { Backlog, Bill, Parts, parts_per_page }
 import ./fairness {
-  Inbox, after_leave, after_publish, after_read, is_settled, loses_only_what_it_must,
+  Inbox, after_leave, after_publish, after_read, after_resize, is_settled, loses_only_what_it_must,
 }
 import ./message_lists { is_whole, newest, total_pages }
 import ./pages { Log, Message, MessagePages, Pool, pages_for }
@@ -42,7 +42,7 @@ pub type Topic {
   log: Log = Log(),
 
   // How many of the newest pages all went in with nobody short. Some may have been freed since.
-  pub readonly promised_pages: Size = 0,
+  pub readonly promised_pages: Backlog = 0,
 }
   claim is_ascending(backlogs(@readers))
   // The topic holds the pages that someone has yet to read, and no others.
@@ -125,6 +125,7 @@ pub fn Topic.new() -> Topic {
 
 pub fn Topic.used_pages(self) -> Size {
   claim result <= total_allowance(@readers)
+  claim every reader in @readers { reader.backlog <= result }
 
   proof {
     shares.shares_add_up(backlogs(@readers))
@@ -189,10 +190,29 @@ pub fn Topic.leave(edit self, edit pool: Pool, id: ReaderId) {
 
 // A smaller allowance may leave the reader unable to pay.
 pub fn Topic.resize(edit self, edit pool: Pool, id: ReaderId, allowance: Allowance) {
+  spec resized = (old @readers).map(reader => if reader.id == id {
+    Reader { ..reader, allowance }
+  } else {
+    reader
+  })
+
+  claim is_settled(after_resize((old self).inboxes(), id, allowance), @inboxes())
+  claim every reader in resized { is_treated_fairly(reader, @readers) }
+  claim every reader in @readers { has_id(old @readers, reader.id) }
+  claim every reader in old @readers {
+    if reader.id == id {
+      total_allowance(@readers) <= total_allowance(old @readers) - reader.allowance + allowance
+    }
+  }
+
+  claim pool.size() + @used_pages() == (old pool).size() + (old self).used_pages()
+
   for edit reader in @readers {
     if reader.id == id { reader.allowance = allowance }
   }
 
+  prove @readers == resized
+  prove inboxes_of(@readers, @log.messages) == after_resize((old self).inboxes(), id, allowance)
   settle(edit @readers, edit @log, edit pool)
 }
 
@@ -222,7 +242,12 @@ pub fn Topic.publish(edit self, edit pool: Pool, message: Message) {
 }
 
 // Records that this many of the newest pages went in with nobody short.
-pub fn Topic.promise(edit self, pages: Size) { @promised_pages = pages }
+pub fn Topic.promise(edit self, pages: Backlog) {
+  claim @promised_pages == pages and @readers == old @readers
+  claim @inboxes() == (old self).inboxes() and @used_pages() == (old self).used_pages()
+
+  @promised_pages = pages
+}
 
 // Whether the reader has been promised that it won't lose any of its backlog, which is rule 9.
 pub fn Topic.has_promised(self, reader: Reader) -> Bool {
