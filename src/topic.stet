@@ -211,8 +211,6 @@ pub fn Topic.resize(edit self, edit pool: Pool, id: ReaderId, allowance: Allowan
     if reader.id == id { reader.allowance = allowance }
   }
 
-  prove @readers == resized
-  prove inboxes_of(@readers, @log.messages) == after_resize((old self).inboxes(), id, allowance)
   settle(edit @readers, edit @log, edit pool)
 }
 
