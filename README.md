@@ -3,8 +3,9 @@
 A TCP broker that keeps one copy of each message in a fixed pool of 4096-byte pages. Each reader has
 an allowance from the pool, and a message's pages are charged in equal shares to those who have yet
 to read it, so the shares rise as faster readers finish. A reader who can't pay loses its oldest
-messages or is disconnected, as it chose when it subscribed. A publisher can wait for room, so that
-it harms no reader. Nothing is saved, and there's no sign-in.
+messages or is disconnected, as it chose when it subscribed. A reader can change its allowance as it
+goes, and a publisher can wait for room, so that it harms no reader. Nothing is saved, and there's
+no sign-in.
 
 ## Running it
 
@@ -46,6 +47,7 @@ A command is a line of up to 256 bytes. Commands may be pipelined, and are answe
 | Command | Reply |
 |-|-|
 | `subscribe TOPIC PAGES drop` or `subscribe TOPIC PAGES disconnect` | `ok reader=ID`. The connection reads that topic from now until it closes, with an allowance of PAGES |
+| `resize PAGES` | `ok allowance=N`. The reader's allowance is now PAGES, and it keeps its id, topic and policy |
 | `publish TOPIC SIZE`, then SIZE bytes and a newline | `ok readers=N`. Any connection may publish, and it costs the publisher nothing |
 | `offer TOPIC SIZE MS refuse` or `offer TOPIC SIZE MS force`, then SIZE bytes and a newline | `ok readers=N short=K` or `error no-room short=K`. It's a publish that waits up to MS, at most 60000, for its readers to have room |
 | `next`, or `next MS` to wait up to 60000 ms | `message SIZE lost=N`, then the bytes and a newline, or `none lost=N`. The reader stops paying for that message. N counts those that it lost since its last `next` |
@@ -59,8 +61,8 @@ A topic is 1 to 128 visible ASCII characters. A message is up to 65536 bytes, an
 at least one.
 
 `error CODE` refuses one command: `already-subscribed`, `not-subscribed`, `allowance-too-large`,
-`pool-exhausted`, `address-over-quota` or `no-room`. `bye CODE` ends the connection: `cannot-pay`,
-`bad-command`, `too-long`, `idle`, `server-full` or `shutting-down`.
+`pool-exhausted`, `address-over-quota`, `backlog-too-large` or `no-room`. `bye CODE` ends the
+connection: `cannot-pay`, `bad-command`, `too-long`, `idle`, `server-full` or `shutting-down`.
 
 Charges are counted in 720720ths of a page, which divide exactly among up to 16 readers of a topic.
 Among more, `stats` rounds each share up or down to one of those, and the total is still exact.
@@ -84,6 +86,22 @@ finds its backlog empty.
 A sender may close its sending side and still get its replies. A waiting offer is withdrawn by a
 shutdown, by its sender's being disconnected for not paying, or by a reset of its connection.
 
+### Resizing
+`resize` doesn't wait. Only the extra pages have to be available, and pages that are handed back can
+be granted to anyone at once. Asking for the same allowance succeeds. A refusal changes nothing, and
+is the first of these that applies:
+
+| `error` | When |
+|-|-|
+| `not-subscribed` | The connection isn't a reader |
+| `allowance-too-large`, `address-over-quota`, `pool-exhausted` | As for `subscribe`, with the new allowance counted in place of the old |
+| `backlog-too-large` | The reader's backlog fits the old allowance but not the new one, and all of it was offered and went in with `short=0`. Those messages are promised to it, so it has to read some first |
+
+Any other backlog is billed against the new allowance at once. **A reader that shrinks below what it
+can pay loses its oldest messages, or gets `ok` and then `bye cannot-pay`,** as it chose. Shrinking to
+no less than its backlog costs it nothing. Growing doesn't bring back lost messages, which the next
+`next` still reports. Waiting offers are judged by the new allowance at once.
+
 ## Memory outside the pool
 Keeping track of the pages takes about 8% more than the pool's size, and there are 16 spare pages,
 which hold a new message while its readers are billed. Each connection also has buffers for one
@@ -100,8 +118,8 @@ The check at the start doesn't count that, but a container's limit does. The bro
 buffers small, so a connection carries at most about 128 KiB in each round trip.
 
 ## What's proved, and what's tested
-These are proved of the broker's state, for any run of subscribes, publishes, offers that go in, reads
-and departures:
+These are proved of the broker's state, for any run of subscribes, resizes, publishes, offers that go
+in, reads and departures:
 - A `stats` report lists each reader once, and its charges add up exactly to the pages that are
   missing from the pool. Each is that reader's equal share of the pages that it holds, rounded up or
   down to a 720720th.
@@ -122,6 +140,12 @@ and departures:
   pool, and there are always free pages for a new message.
 - A subscribe is accepted, on the terms that it asked for and with an id that's never been used,
   unless the allowance is too large, its address is over its quota or the pool is exhausted.
+- A resize is accepted unless one of those limits is passed, with the new allowance in place of the
+  old, or it would leave a promised backlog over its allowance. One that's refused changes nothing.
+  One that's accepted changes only that allowance, apart from the losses of those who then can't pay,
+  and leaves no more granted than the new allowance accounts for.
+- A backlog that's recorded as promised stays so when a message goes in with `short=0`. No resize,
+  the reader's own or another's, takes any of it or leaves it over its allowance.
 - Every operation ends, however many losses it sets off.
 - A reply to `next` is at most 256 bytes more than its message, and one to `stats` is at most 256
   bytes times its number of lines, given names of up to 128 bytes.
@@ -138,6 +162,9 @@ The proofs rely on the claims of Stet's own libraries. These are only tested:
 - **The queues of offers.** The hub has to ask for that decision after every change and when an
   offer's time runs out, and carry it out once. That, withdrawals, who is lagging, and that an offer
   changes nothing until it goes in are compared with a plain model in src/hub.tests.
+- **The record of promises.** That reads, subscribes and departures leave a promise standing, and
+  that a `publish` or a message with a short reader ends it, is compared with a plain model in
+  src/broker.tests. Another test there checks that no run of resizes loses a message of `short=0`.
 - **The connections.** Reading commands, passing them to the broker, the text of replies, waiting,
   waking an evicted reader, timeouts, slow readers, shutdown and clients that act at once are tested
   on a simulated network. Telling a local address from a remote one has unit tests.
@@ -146,7 +173,8 @@ The proofs rely on the claims of Stet's own libraries. These are only tested:
   connection. It's skipped on a machine without /proc.
 - **Bursts.** test/bursts.stet checks that readers who have asked ahead lose nothing, and
   test/offers.stet that slow readers lose nothing of a stream of offers.
-- **Full size.** test/run.stet fills the pool with the largest messages, for 1000 readers.
+- **Full size.** test/run.stet fills the pool with the largest messages, for 1000 readers, and
+  then resizes some.
 
 The broker is also compared with a plain model that bills each message separately, which checks the
 proved rules again, with enough readers to round the shares.
