@@ -125,11 +125,12 @@ in, reads and departures:
   down to a 720720th.
 - A topic holds just as many pages as its longest backlog, and every other page is in the pool. No
   page holds more than 4096 bytes.
-- A reader whose backlog fits its allowance, counting any new message, stays subscribed and keeps
-  those same messages, whatever anyone else does. Its own `next` costs it only the one message.
+- A reader whose backlog fits its allowance stays subscribed and keeps those same messages, whatever
+  anyone else does, until a new message takes it over that allowance. Its own `next` costs it only
+  the one message.
 - An offered message that goes in with `short=0` costs no reader anything that it had, and leaves
-  every backlog on its topic within its allowance. So the rule above goes on protecting them. K is
-  exactly the number of readers that were short as it went in.
+  every backlog on its topic within its allowance. A later `publish` or forced message can still
+  overrun them. For a message that goes in, `short=K` counts exactly the readers that were short.
 - A reader loses something only when it can't pay its exact share, and no more than it has to: no
   other choice of losses that lets everyone pay would have left it more.
 - A reader that chose `drop` loses only its oldest messages, and is never disconnected for not
@@ -140,37 +141,44 @@ in, reads and departures:
   pool, and there are always free pages for a new message.
 - A subscribe is accepted, on the terms that it asked for and with an id that's never been used,
   unless the allowance is too large, its address is over its quota or the pool is exhausted.
-- A resize is accepted unless one of those limits is passed, with the new allowance in place of the
-  old, or it would leave a promised backlog over its allowance. One that's refused changes nothing.
-  One that's accepted changes only that allowance, apart from the losses of those who then can't pay,
-  and leaves no more granted than the new allowance accounts for.
-- A backlog that's recorded as promised stays so when a message goes in with `short=0`. No resize,
-  the reader's own or another's, takes any of it or leaves it over its allowance.
+- A resize is refused only for those three reasons, with the new allowance counted in place of the
+  old, or to protect a promised backlog. One that's refused changes nothing.
+- A resize that's accepted sets that reader's allowance and nobody else's. Pages that it hands back
+  can be granted at once, and only those who then can't pay lose anything.
+- No resize, the reader's own or another's, takes any of a *promised* backlog or leaves it over its
+  allowance. That's a backlog that fits its allowance, and all of which went in with `short=0`.
+  Keeping track of which backlogs those are is only tested.
 - Every operation ends, however many losses it sets off.
 - A reply to `next` is at most 256 bytes more than its message, and one to `stats` is at most 256
   bytes times its number of lines, given names of up to 128 bytes.
 - No index or sum in the program goes out of range, apart from counting past 2^63.
 
-Apart from the last two, those proofs stop at `Broker`, in broker.stet. These are proved of the
-function that decides what to do next with a topic's waiting offers, in offers.stet:
-- It leaves them all waiting just if none can go in, is out of time or is waiting in vain.
+Apart from the last two, those proofs stop at `Broker`, in broker.stet. They don't say that a reply
+reaches its client: a message counts as read once `next` takes it, even if the connection then ends.
+
+These are proved of the function that decides what to do next with a topic's waiting offers, in
+offers.stet:
 - It lets an offer in only if it's first and has no reader to wait for, or if it's a `force` offer
   that's out of time. A `refuse` offer is never let in while a reader is short, or out of turn.
-- It refuses only `refuse` offers that can't go in, and that are out of time or waiting in vain.
+- It refuses only a `refuse` offer that can't go in, and only if it's out of time or a short reader
+  can't make room for it.
+- It leaves them all waiting only if there's none to let in or refuse by those two rules.
 
 The proofs rely on the claims of Stet's own libraries. These are only tested:
-- **The queues of offers.** The hub has to ask for that decision after every change and when an
-  offer's time runs out, and carry it out once. That, withdrawals, who is lagging, and that an offer
-  changes nothing until it goes in are compared with a plain model in src/hub.tests.
-- **The record of promises.** That reads, subscribes and departures leave a promise standing, and
-  that a `publish` or a message with a short reader ends it, is compared with a plain model in
-  src/broker.tests. Another test there checks that no run of resizes loses a message of `short=0`.
+- **The queues of offers.** hub.stet has to ask for that decision after every change and when an
+  offer's time runs out, and carry it out once. src/hub.tests compares that with a plain model, along
+  with withdrawals, who is lagging, a refusal's `short=K`, and that a waiting offer changes nothing.
+- **Which backlogs are promised.** Reads, subscribes and departures leave a promise standing. A
+  `publish` ends it, and so does a forced message that any reader is short for. src/broker.tests
+  compares that with a plain model, and checks that no run of resizes costs a reader a message if all
+  of them went in with `short=0`.
 - **The connections.** Reading commands, passing them to the broker, the text of replies, waiting,
   waking an evicted reader, timeouts, slow readers, shutdown and clients that act at once are tested
   on a simulated network. Telling a local address from a remote one has unit tests.
 - **Memory outside the pool.** test/memory.stet checks the built broker against the bounds above,
   with the pool full and every reader blocked, and with the largest offer waiting on every
-  connection. It's skipped on a machine without /proc.
+  connection. It checks the size of one socket, but not how many the operating system keeps once
+  their connections have ended. It's skipped on a machine without /proc.
 - **Bursts.** test/bursts.stet checks that readers who have asked ahead lose nothing, and
   test/offers.stet that slow readers lose nothing of a stream of offers.
 - **Full size.** test/run.stet fills the pool with the largest messages, for 1000 readers, and
