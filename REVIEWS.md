@@ -67,3 +67,59 @@ reader's `short=0` backlog, and 200 messages took 3.7 s to reach 1000 waiting re
 - A pool of a million pages, filled and then shrunk to one, and 4000 stalled readers.
 
 I didn't try the quota for another machine's address, since everything stayed on loopback.
+
+## 2027-01-07, second review, of 0902ab3
+The code is the same as above, so I looked elsewhere and didn't repeat those findings. Two more bugs
+turned up, both in offers to a busy topic with hundreds of clients, and with the default options.
+
+### Bugs, worst first
+**4. An offer can go in more than a second after its sender reset the connection.**
+- *Input.* 700 readers each send `subscribe t 16 drop` and 3000 `next 60000`, and read all that comes.
+  300 publishers each send two one-byte `publish`es to `t` at once. Half a second later, S sends
+  `offer t 4 100 refuse` with `GONE`. After 200 ms with no reply, S resets its connection.
+- *Right answer.* `GONE` is settled within its 100 ms, or else it reaches no reader. README.md says
+  that a reset withdraws a waiting offer, and NOTES.md allows half a second for that.
+- *What it did.* `GONE` was delivered 1.1 to 1.8 s after the reset, in 9 runs of 10. Half of those runs
+  had `offer t 1 0 force` in place of each `publish`. A sender that gives up and offers its message
+  again would have it delivered twice.
+
+**5. An offer can wait for seconds after its time is up, and a `refuse` offer can then still go in.**
+- *Input.* As in 4, but S waits for its reply.
+- *Right answer.* A reply after about 100 ms. Rule 11 says that an offer is never left waiting once its
+  time is up, and README.md that it's then refused, "whatever is ahead of it". NOTES.md does put an
+  offer behind the publishes that are waiting, but says that its time runs meanwhile.
+- *What it did.* `ok` with `short=0`, after 1.3 to 1.9 s, in all 10 runs. With 900 one-page readers and
+  100 publishers of five messages, `error no-room` came after 1.8 to 2.3 s. With 500 such readers and
+  500 senders of two `force` offers, and no `publish` at all, it came after 6.6 s. This isn't the
+  delay that README.md describes, in which every client waits: in those runs, an offer to another
+  topic was answered in about 1 ms. With 300 readers and 50 publishers, the reply took only 0.2 s.
+
+### For the owner to decide
+- **Should a publisher that closes without reading its replies lose messages that it sent whole?**
+  With ten 1000-byte `publish`es in a file, `cat FILE > /dev/tcp/127.0.0.1/7400` exited with 0 and
+  published eight, in all 10 runs. Of 1000 ten-byte ones it published 341, and of twenty 1000-byte
+  offers, seven. The reader was told `lost=0`. Up to 100 ten-byte ones all go in, so a small trial
+  hides this. Closing only the sending side and reading to the end loses none. README.md has no warning.
+- **Should a reader that has asked ahead, and reads without a pause, lose much of a burst?** One with
+  64 pages sent 400 `next`s ahead, and four publishers each sent 100 messages of 64 KiB. It lost 238 to
+  266 of the 400, over loopback. That's within rule 8, since the broker's small send buffer fills for
+  a moment. But README.md offers asking ahead as the way to keep up with bursts.
+- **Should a `force` offer wait for a reader that's held up by an offer of its own?** A and B each had
+  two pages on one topic, both full. Each sent a `force` offer of 5000 ms to that topic, with `next`s
+  right behind it. Neither could read, so both waited the whole 5 s, and then B lost two messages.
+- **Should silent readers be able to take every connection?** With `--max-clients 8`, eight one-page
+  readers left a newcomer with `bye server-full`, though the pool was nearly all free. Readers never
+  time out, so that can shut out every publisher for good.
+
+### What else I tried, and found right
+- The quota for another machine's address, for `subscribe` and `resize`, on the simulated network.
+  Clients at ::1 were served, and those at 127.9.9.9 had no quota.
+- A blocked reader and a silent one, for 15 real minutes, and the minute's timeout at each point in a
+  command.
+- Starting with the largest pool that `STET_MEMORY` allows, from 256M to 4G, and filling it.
+- The memory of up to 1024 connections with unread input, blocked replies and waiting offers, which
+  stayed under 200 KiB each. 30,000 topics with evictions and resets left nothing behind.
+- Rule 8 with up to 40,000 small messages, all asked for ahead, from up to eight publishers.
+- Replies pipelined ahead of a bad, long or unfinished command, commands sent a byte at a time, and
+  messages that look like HTTP, TLS or STUN.
+- `stats` straight after another reader's close, 500 times, and a restart on the same port after a kill.
