@@ -1,5 +1,6 @@
 // These tests run the real main on a simulated network and clock, so a wait takes no time and a
 // race can be repeated.
+import net
 import tasks
 import server/scenarios { checkpoint, close, send_sigterm, wait, write_bytes, write_bytes_until }
 
@@ -974,5 +975,52 @@ test "of a shrink and an offer that race for the same room, just one gets it" {
 
     expect send("ann", "next\nnext\n")
       == delivery("1") + if has_shrunk { "none lost=0\n" } else { delivery("2") }
+  })
+}
+
+// A client that reads only when it's told to, and can close its sending side or reset.
+fn connect_and_send(requests: Str) -> net.Conn {
+  client = net.connect("127.0.0.1", 8090)
+  client.add(requests)
+  client
+}
+
+// Returns none if the connection is reset, which discards its replies.
+fn read_to_end(client: net.Conn) -> Text? {
+  var bytes = List<u8>()
+  loop {
+    match tasks.limit_waits(2m, () => Net.read(client, edit bytes, 65_536)) {
+      :ok(_) => {}
+      :closed => return bytes.utf8_lossy()
+      :malformed => return none
+      :timed_out | :canceled => panic("the connection didn't end")
+    }
+  }
+}
+
+fn is_full() -> Bool {
+  reply = send("newcomer", "next\n")
+  close("newcomer")
+  expect reply is "bye server-full\n" | "error not-subscribed\n"
+  reply == "bye server-full\n"
+}
+
+const empty_pool = "pool pages=16 page-size=4096 granted=0 used=0 readers=0\n"
+
+test "a client that has closed its side keeps its place until it has its replies, or for a minute" {
+  with_options(["--pages", "16", "--max-clients", "1"], () => {
+    client = connect_and_send("stats\n".repeat(1000))
+    Net.shutdown(client)
+    wait(5s)
+    expect is_full()
+    if each(true, false) {
+      expect read_to_end(client) == empty_pool.repeat(1000)
+      wait(100ms)
+    } else {
+      wait(60s)
+      expect read_to_end(client) is none
+    }
+
+    expect not is_full()
   })
 }

@@ -2,6 +2,7 @@
 import exec
 import net
 import settings
+import sockets { Sockets }
 import server/listener { Connection }
 
 pub fn listen_port() -> net.Port { settings.port("PORT") else panic("PORT isn't set") }
@@ -26,13 +27,30 @@ pub fn stop(server: exec.Child) {
 
 pub unique type Client { socket: net.Conn, pub connection: Connection }
 
-pub fn connect() -> Client {
-  socket = net.connect("127.0.0.1", listen_port())
+fn Client.new(take socket: net.Conn) -> Client {
   connection = listener.wrap_outgoing(socket.id(), 30s)
   Client { socket, connection }
 }
 
+pub fn connect() -> Client { Client(net.connect("127.0.0.1", listen_port())) }
+
+// The client's system takes only about this many bytes that the client hasn't read.
+pub fn connect_with_buffer(size: Int) -> Client {
+  :ok(socket) = Sockets.open(:ipv4) else panic("there's no socket")
+  :done = Sockets.set_option(socket, :receive_buffer, :number(size)) else panic("it has no buffer")
+  :connected = Sockets.connect(socket, "127.0.0.1", listen_port()) else panic("it didn't connect")
+  Client(socket)
+}
+
 pub fn Client.read_line(edit self) -> Text { @connection.read_line(300).utf8_lossy() }
+
+// Fails if the connection is reset.
+pub fn Client.read_to_end(edit self) -> Text {
+  var bytes = List<u8>()
+  loop {
+    bytes.extend(@connection.read_some(65_536) catch :closed { return bytes.utf8_lossy() })
+  }
+}
 
 pub fn Client.ask(edit self, request: [u8]) -> Text {
   @connection.send(request)

@@ -1,8 +1,9 @@
 // Checks the built broker's memory against the bound in README.md, while the pool is full and every
-// reader is blocked on a reply that it doesn't read, and while every connection has an offer
-// waiting.
+// reader is blocked on a reply that it doesn't read, while every connection has an offer waiting,
+// and once connections have ended with their replies unread.
 import exec
 import io
+import net
 import tasks
 import ./harness { Client, connect, expect_line, number_in }
 
@@ -32,16 +33,23 @@ fn processor_ticks(server: exec.Child) -> Int {
   number_in(fields[11]) + number_in(fields[12])
 }
 
-// The most that the system has queued, in both directions, on any one of the server's sockets.
-fn fullest_socket() -> Int {
+data Queued { to_send: Int, to_read: Int }
+
+// What the system holds for each socket on the server's side, even those that the server has
+// closed.
+fn socket_queues() -> List<Queued> {
   port = ":{Int(harness.listen_port()).hex(4).upper_ascii()}"
-  sizes = io.read("/proc/net/tcp").utf8_lossy().lines().filter_map(line => {
+  io.read("/proc/net/tcp").utf8_lossy().lines().filter_map(line => {
     fields = line.words().list()
     if not fields[1].ends_with(port) { return none }
-    fields[4].split(':').list().sum(queue => queue.parse_digits(16) else panic("no queue's size"))
+    sizes = fields[4].split(':').map(queue => queue.parse_digits(16) else panic("no queue's size"))
+    Queued { to_send: sizes[0], to_read: sizes[1] }
   })
+}
 
-  sizes.max() else panic("the server has no sockets")
+fn fullest_socket() -> Int {
+  socket_queues().map(queued => queued.to_send + queued.to_read).max()
+    else panic("the server has no sockets")
 }
 
 // The server stops working once every socket is full.
@@ -178,6 +186,33 @@ fn check_full_socket() {
   harness.stop(server)
 }
 
+// Each client asks for far more than its socket takes, and ends without reading. With no last line,
+// it closes its sending side.
+fn check_finished_connections(last_line: Str, goodbye: Str) {
+  server = harness.start(["--pages", "16", "--max-clients", "4"])
+  reply = "pool pages=16 page-size=4096 granted=0 used=0 readers=0"
+  var clients = List<Client>()
+  for _ in 0..100 {
+    client = harness.connect_with_buffer(2048)
+    _ = Net.write(client.connection.socket, "stats\n".repeat(1000) + last_line)
+    if last_line.is_empty() { Net.shutdown(client.connection.socket) }
+    clients.push(client)
+    _ = tasks.sleep(5ms)
+    waiting = socket_queues().count(queued => queued.to_send > reply.size)
+    if waiting > 4 { panic("{waiting} connections have replies waiting") }
+  }
+
+  _ = tasks.sleep(5s)
+  for _ in 0..1000 { expect_line(clients[0].read_line(), reply) }
+  expect_line(clients[0].read_to_end(), goodbye)
+  var newcomer = connect()
+  expect_line(newcomer.ask("stats\n"), reply)
+
+  for client in clients { Net.reset_on_close(client.connection.socket) }
+  clients.clear()
+  harness.stop(server)
+}
+
 fn main() {
   check_refuses_too_little_memory()
   if not io.exists("/proc/self/status") {
@@ -189,6 +224,8 @@ fn main() {
   }
 
   check_full_socket()
+  check_finished_connections("", "")
+  check_finished_connections("nonsense\n", "bye bad-command\n")
 
   // With many clients the largest reply is a `stats`, and with few it's a message.
   check_blocked_readers(1024, 1000, "stats\n".repeat(200))
