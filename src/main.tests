@@ -1024,3 +1024,72 @@ test "a client that has closed its side keeps its place until it has its replies
     expect not is_full()
   })
 }
+
+// Every way for a connection to end, short of a reset or a shutdown.
+table Ending       | last_request: Str    | goodbye: Str {
+  close            | ""                   | ""
+  close_in_message | "publish t 5\nab"    | ""
+  close_in_next    | "next 60000\n"       | ""
+  bad_command      | "nonsense\n"         | "bye bad-command\n"
+  large_message    | "publish t 65537\n"  | "bye too-long\n"
+  long_message     | "publish t 1\nabc\n" | "bye too-long\n"
+  silence          | ""                   | "bye idle\n"
+  stall            | "publish t 5\nab"    | "bye idle\n"
+  eviction         | ""                   | "bye cannot-pay\n"
+}
+
+// Has a client take the last place and end its connection, with more replies than its own side has
+// room for. `scenario` gets the client, all that it's owed, and how long it may take none of that.
+fn with_each_ending(scenario: fn(net.Conn, Str, Duration)) {
+  ending = each(Ending.all)
+  is_reader = match ending {
+    :close_in_next | :eviction => true
+    :silence => false
+    else => each(true, false)
+  }
+
+  with_options(["--pages", "16", "--max-clients", "2"], () => {
+    subscribe("author", "other 1 drop")
+    (greeting, welcome) = if is_reader {
+      ("subscribe t 1 disconnect\n", "ok reader=2\n")
+    } else {
+      ("", "")
+    }
+
+    client = connect_and_send(greeting + "publish u 0\n\n".repeat(4000) + ending.last_request)
+    if ending.goodbye.is_empty() { Net.shutdown(client) }
+    wait(1s)
+    if ending is :eviction { publish("t", ["a", "b"]) }
+
+    // A reader's allowance goes back at once, and its minute only starts when it has ended.
+    is_still_reader = is_reader and ending is :stall
+    expect send("author", "stats\n").contains(" granted={1 + Int(is_still_reader)} ")
+    replies = welcome + "ok readers=0\n".repeat(4000) + ending.goodbye
+    scenario(client, replies, if is_still_reader { 2m } else { 1m })
+  })
+}
+
+test "however a connection ends, it keeps its place until its replies have been delivered" {
+  with_each_ending((client, replies, _) => {
+    // It takes several minutes over them, but never a minute without taking any.
+    var taken = List<u8>()
+    for _ in 0..4 {
+      wait(50s)
+      expect is_full()
+      expect Net.read(client, edit taken, 4000) is :ok(_)
+    }
+
+    expect read_to_end(client) == replies[taken.size..] and replies.starts_with(taken)
+    expect not is_full()
+  })
+}
+
+test "however a connection ends, its replies are discarded once it has taken none for a minute" {
+  with_each_ending((client, _, patience) => {
+    wait(patience - 5s)
+    expect is_full()
+    wait(8s)
+    expect not is_full()
+    expect read_to_end(client) is none
+  })
+}
