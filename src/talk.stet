@@ -4,6 +4,7 @@ import net
 import sockets { Sockets }
 import tasks
 import server/listener { Connection }
+import ./closing { Progress }
 import ./hub { Hub, Outcome, Ticket }
 import ./offers { Fallback, Sender }
 import ./pages { Message, max_message_size }
@@ -45,11 +46,19 @@ table Dismissal | code: Str {
 
 pub fn handle_connection(edit connection: Connection) {
   limit_socket_buffers(connection)
-  run_commands(edit connection) catch ending {
-    connection.write_timeout = request_timeout  // It's no longer a reader, if it was one.
+  var progress = Progress(connection.socket)
+  run_commands(edit connection, edit progress) catch ending {
     match ending {
-      Dismissal(reason) => connection.send("bye {reason.code}\n")
-      listener.EndReason(reason) => fail reason
+      Dismissal(reason) => closing.deliver(edit connection, "bye {reason.code}\n", edit progress)
+      listener.EndReason(reason) => match reason {
+        :idle | :too_long => closing.deliver(edit connection, goodbye(reason), edit progress)
+        :closed | :full => {
+          // Only the listener knows what to tell a client that it's ending to make room.
+          closing.deliver(edit connection, "", edit progress)
+          fail reason
+        }
+        :draining | :stopped(_) | :aborted => fail reason
+      }
     }
   }
 }
@@ -64,25 +73,34 @@ fn limit_socket_buffers(connection: Connection) {
   }
 }
 
-fn run_commands(edit connection: Connection) {
+fn run_commands(edit connection: Connection, edit progress: Progress) {
   origin = origin_of(connection.address(), connection.source())
   var membership: Membership? = none
-  while membership is none { run_command(edit connection, edit membership, origin) }
+  tasks.cancel_when_with(
+    edit progress,
+    () => while membership is none { run_command(edit connection, edit membership, origin) },
+    watched => watched.follow(),
+  )
   (name, id) = membership.map(member => (member.topic, member.id)) else panic("it has subscribed")
 
   // A reader may be as slow as it can pay for, to ask or to take its replies. TCP drops a dead one.
   connection.idle_timeout = forever
   connection.write_timeout = forever
+  socket = connection.socket
   tasks.cancel_when(
     () => loop { run_command(edit connection, edit membership, origin) },
-    () => wait_until_overdue(name, id),
-  )
+    () => wait_until_overdue(name, id, socket),
+  ) catch ending {
+    progress = Progress(socket)  // Its minute only starts now.
+    fail ending
+  }
 }
 
-// A reader that's evicted has a while to take its last replies and its goodbye.
-fn wait_until_overdue(name: Str, id: ReaderId) {
+// A reader may be evicted while its socket is blocked, and then that can't go on for ever.
+fn wait_until_overdue(name: Str, id: ReaderId, socket: net.ConnId) {
   if hub.on_eviction(name).wait_until(() => Hub.is_evicted(name, id)) {
-    _ = tasks.sleep(request_timeout)
+    var progress = Progress(socket)
+    progress.wait(() => false)
   }
 }
 
@@ -258,13 +276,14 @@ fn wait_for_news(edit connection: Connection, member: Membership, deadline: Mono
 
 // The listener calls this whenever a connection ends, unless handle_connection returned normally.
 pub fn send_goodbye(socket: net.Conn, reason: listener.EndReason) {
-  goodbye = match reason {
-    :full => "bye server-full\n"
-    :idle => "bye idle\n"
-    :draining => "bye shutting-down\n"
-    :too_long => "bye too-long\n"
-    :stopped(_) | :closed | :aborted => return
-  }
+  line = goodbye(reason)
+  if not line.is_empty() { _ = Net.write(socket, line) }
+}
 
-  _ = Net.write(socket, goodbye)
+table goodbye(reason: listener.EndReason) -> Str {
+  :full                              => "bye server-full\n"
+  :idle                              => "bye idle\n"
+  :draining                          => "bye shutting-down\n"
+  :too_long                          => "bye too-long\n"
+  :stopped(_) or :closed or :aborted => ""
 }
