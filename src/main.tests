@@ -1093,3 +1093,24 @@ test "however a connection ends, its replies are discarded once it has taken non
     expect read_to_end(client) is none
   })
 }
+
+test "an evicted reader gets its last replies and its goodbye, whatever it sends in its minute" {
+  with_server(() => {
+    // The messages fit on the reader's side, or wait on the broker's, or block the broker.
+    count = each(1, 2, 3)
+    message = "m".repeat(25_000)
+    unfinished = each("", "nex", "publish other 5\nab")
+    client =
+      connect_and_send("subscribe t 7 disconnect\n" + "next 60000\n".repeat(count) + unfinished)
+    wait(1s)
+    publish("t", List.filled(count + 2, message))
+    expect stats().contains(" readers=0\n")
+
+    wait(each(3s, 50s))
+    line = each("next 60000\n", "nonsense\n", "x".repeat(300), "x".repeat(500_000), "")
+    if line.is_empty() { Net.shutdown(client) } else { client.add(line) }
+    wait(3s)
+    expect read_to_end(client)
+      == "ok reader=1\n" + delivery(message).repeat(count) + "bye cannot-pay\n"
+  })
+}
