@@ -30,12 +30,20 @@ pub fn Progress.follow(edit self) {
   while tasks.sleep(open_check_interval) is :woke { @update() }
 }
 
-// Returns once `is_done` holds, the client has stalled or reset, or the task is canceled.
+// Returns once `is_done` holds, the client has stalled or reset, or the task is canceled. It
+// discards the client's input, since one that's blocked on sending might never get to read.
 pub fn Progress.wait(edit self, is_done: fn() -> Bool) {
-  while not is_done() and Net.peek(@socket) is not :broken {
+  var has_closed = false
+  while tasks.yield_now() and not is_done() and Net.peek(@socket) is not :broken {
     @update()
     if Clock.monotonic() - @since >= patience { return }
-    if tasks.sleep(ended_check_interval) is not :woke { return }
+    if has_closed {
+      _ = tasks.sleep(ended_check_interval)
+    } else {
+      var input = List<u8>()
+      outcome = tasks.limit_waits(ended_check_interval, () => Net.read(@socket, edit input, 16_384))
+      has_closed = outcome is :closed | :malformed
+    }
   }
 }
 

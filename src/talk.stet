@@ -15,6 +15,7 @@ const request_timeout = 60s
 const shutdown_check_interval = 500ms
 
 pub type ClientCount = Int where 1 <= it <= 4096
+type MessageSize = Int where 0 <= it <= max_message_size
 
 // Outside the pool, a connection holds one command and one reply, and their buffers. The largest
 // reply is a message, or a `stats` with a line for every client.
@@ -27,6 +28,9 @@ pub fn options(max_clients: ClientCount) -> listener.Options {
   listener.Options {
     max_connections: max_clients,
     read_timeout: request_timeout,
+    // A client may still be reading what its system has accepted, and sending as it goes. After a
+    // close, that would get it reset. The listener cuts this short if it needs the place.
+    close_wait: closing.patience,
     shutdown_timeout: 4s,
     files_per_connection: 0,
     memory_per_connection: buffers,
@@ -92,16 +96,23 @@ fn run_commands(edit connection: Connection, edit progress: Progress) {
     () => wait_until_overdue(name, id, socket),
   ) catch ending {
     progress = Progress(socket)  // Its minute only starts now.
+
+    // Nothing that it sends after an eviction changes what it's told.
+    is_from_input = ending is listener.EndReason(:closed | :too_long | :idle)
+    if is_from_input and Hub.is_evicted(name, id) { fail Dismissal.cannot_pay }
     fail ending
   }
 }
 
 // A reader may be evicted while its socket is blocked, and then that can't go on for ever.
 fn wait_until_overdue(name: Str, id: ReaderId, socket: net.ConnId) {
-  if hub.on_eviction(name).wait_until(() => Hub.is_evicted(name, id)) {
-    var progress = Progress(socket)
-    progress.wait(() => false)
-  }
+  wait_until_evicted(name, id)
+  var progress = Progress(socket)
+  progress.wait(() => false)
+}
+
+fn wait_until_evicted(name: Str, id: ReaderId) {
+  _ = hub.on_eviction(name).wait_until(() => Hub.is_evicted(name, id))
 }
 
 fn run_command(edit connection: Connection, edit membership: Membership?, origin: Origin) {
@@ -111,7 +122,7 @@ fn run_command(edit connection: Connection, edit membership: Membership?, origin
       connection.send(subscribe(edit membership, name, origin, allowance, policy))
     }
     :resize(allowance) => connection.send(resize(membership, allowance))
-    :publish(name, size) => publish(edit connection, name, size)
+    :publish(name, size) => publish(edit connection, membership, name, size)
     :offer(name, size, wait, fallback) => {
       ticket = take_offer(edit connection, membership, name, size, wait, fallback)
       send_outcome(edit connection, ticket)
@@ -194,15 +205,43 @@ fn resize(membership: Membership?, allowance: Allowance) -> Text {
 
 // The pool isn't touched until the whole message has arrived, so a stalled publisher holds no
 // pages.
-fn read_message(edit connection: Connection, size: Size) -> Message {
+fn read_message(edit connection: Connection, membership: Membership?, size: Size) -> Message {
   if size > max_message_size { fail listener.EndReason.too_long }
+  has_arrived = connection.buffered().size > size and connection.buffered()[size..].has('\n')
+  if membership is some(member) and not has_arrived {
+    read_body_unless_evicted(edit connection, member, size)
+  } else {
+    read_body(edit connection, size)
+  }
+}
+
+// An evicted reader's input is being discarded, so the rest of its message may never come whole.
+fn read_body_unless_evicted(
+  edit connection: Connection,
+  member: Membership,
+  size: MessageSize,
+) -> Message {
+  connection.flush()  // The eviction mustn't interrupt a write.
+  message = tasks.cancel_when(
+    () => read_body(edit connection, size),
+    () => wait_until_evicted(member.topic, member.id),
+  ) catch reason {
+    if Hub.is_evicted(member.topic, member.id) { fail Dismissal.cannot_pay }
+    fail reason
+  }
+
+  if Hub.is_evicted(member.topic, member.id) { fail Dismissal.cannot_pay }
+  message
+}
+
+fn read_body(edit connection: Connection, size: MessageSize) -> Message {
   message = connection.read_exact(size)
   _ = connection.read_line(0)  // Only a line ending may follow.
   message
 }
 
-fn publish(edit connection: Connection, name: Str, size: Size) {
-  message = read_message(edit connection, size)
+fn publish(edit connection: Connection, membership: Membership?, name: Str, size: Size) {
+  message = read_message(edit connection, membership, size)
   reader_count = hub.publish_in_turn(name, message) catch _ { fail listener.EndReason.draining }
   connection.send("ok readers={reader_count}\n")
 }
@@ -216,7 +255,7 @@ fn take_offer(
   wait: Duration,
   fallback: Fallback,
 ) -> Ticket {
-  message = read_message(edit connection, size)
+  message = read_message(edit connection, membership, size)
   sender = membership.map(member => Sender { topic: member.topic, id: member.id })
   hub.offer_in_turn(name, message, fallback, Clock.monotonic() + wait, sender) catch _ {
     fail listener.EndReason.draining
