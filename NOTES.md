@@ -29,6 +29,8 @@
 12. A `resize` that's refused changes nothing.
 13. Pages that I hand back can be granted to anyone at once, and when I ask for more, only the extra
     pages have to be available.
+14. Connections, open or finished, never hold more memory than README.md allows for `--max-clients`
+    of them.
 
 ## Other rules
 - A client is one connection, reads one topic and doesn't sign in. So anyone who can connect may
@@ -51,7 +53,13 @@
 - A reader may be silent between commands, or leave its replies unread, for as long as it likes. Any
   other connection is closed after a minute of either, and so is any that stalls that long in a
   command.
-- A reader that's disconnected for not paying has a minute to take its last replies and its `bye`.
+- However a connection ends, it counts against `--max-clients` until its replies are delivered, which
+  means that the client's system has accepted them. Once the client has taken none for a minute, a
+  reset discards them. For a reader, that minute starts no sooner than when its allowance goes back.
+- A reader that's disconnected for not paying gets its last replies and `bye cannot-pay`, whatever it
+  sends. Its input is discarded from then on, with any message that it was partway through sending.
+- After a `bye` has been delivered, the broker discards input until the client closes or is quiet for
+  a minute, or for four minutes at most. A new client that needs the place ends that early.
 - A client that closes its sending side while `next` is waiting has left.
 - If a message isn't followed by a line ending, it isn't published, and the reply is `bye too-long`.
 
