@@ -18,8 +18,7 @@ fn check(name: Str, asked_ahead: Int, pause: Duration, pace: Duration) {
   for number in 0..asked_ahead {
     expect_line(reader.read_line(), "message 4000 lost=0")
     expect_line(reader.connection.read_line(4000).utf8_lossy(), message(number))
-    reader.connection.send("next 60000\n")
-    reader.connection.flush()
+    reader.send_now("next 60000\n")
     _ = tasks.sleep(pace)
   }
 

@@ -52,6 +52,11 @@ pub fn Client.read_to_end(edit self) -> Text {
   }
 }
 
+pub fn Client.send_now(edit self, request: [u8]) {
+  @connection.send(request)
+  @connection.flush()
+}
+
 pub fn Client.ask(edit self, request: [u8]) -> Text {
   @connection.send(request)
   @read_line()
