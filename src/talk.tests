@@ -1,0 +1,69 @@
+// Tests offers to a busy topic. Work takes no time in a scene, so the broker here has a reader of
+// its own that has always asked, and whose every `next` takes five seconds to be answered.
+import server/scenarios { wait, write_bytes }
+import ./broker { Broker }
+import ./hub { SharedBroker }
+
+with scenarios
+
+fn busy_broker() -> u8 {
+  with Hub = SharedBroker(Broker(40, 10)) {
+    id = Hub.subscribe("news", :this_machine, 1, :drop) catch _ {
+      panic("nobody has any pages yet")
+    }
+
+    _ = Hub.publish("news", ['0'])
+    _ = listener.serve(
+      "127.0.0.1",
+      8090,
+      options(16),
+      _ => {},
+      connection => handle_connection(edit connection),
+      send_goodbye,
+      () => loop {
+        Hub.ask(id)
+        if tasks.sleep(5s) is not :woke { break }
+        _ = Hub.next("news", id)
+      },
+    )
+  }
+
+  0
+}
+
+fn send(connection: Str, text: Str) -> Text {
+  write_bytes(connection, text, 50ms).bytes().utf8_lossy()
+}
+
+// All that an offer can wait behind, apart from the slow reader itself.
+table Obstacle   | command: Str {
+  publish        | "publish news 1\nx\n"
+  forced_message | "offer news 1 0 force\nx\n"
+  waiting_offer  | "offer news 1 60000 refuse\nx\n"
+}
+
+// Runs `scenario` behind each run of up to two obstacles, and checks that they go in, along with
+// `own_count` more of the scenario's, and that nothing else does.
+fn behind_each_obstacle(own_count: Int, scenario: fn()) {
+  obstacles = List.filled_by(each(0..=2), _ => each(Obstacle.all))
+  scenarios.run(busy_broker, () => {
+    expect send("witness", "subscribe news 10 drop\n") == "ok reader=2\n"
+    for i, obstacle in obstacles { expect send("other-{i}", obstacle.command) == "" }
+    scenario()
+    wait(30s)
+    count = obstacles.size + own_count
+    expect send("witness", "next\n".repeat(count + 1))
+      == "message 1 lost=0\nx\n".repeat(count) + "none lost=0\n"
+  })
+}
+
+test "whatever an offer is waiting behind, a reset withdraws it" {
+  own_count = each(0, 1)
+  terms = each("60000 refuse", "60000 force", "0 force")
+  behind_each_obstacle(own_count, () => {
+    sender = net.connect("127.0.0.1", 8090)
+    sender.add(Obstacle.publish.command.repeat(own_count) + "offer news 4 {terms}\nGONE\n")
+    wait(200ms)
+    net.reset(sender)
+  })
+}
