@@ -1,5 +1,6 @@
 // Shares the broker among the connections, wakes the ones that a change affects, and keeps the
 // offers that are waiting for room.
+import net
 import semaphore { Semaphore }
 import tasks
 import server/listener
@@ -52,6 +53,7 @@ pub type SharedBroker {
   queues: Map<Text, Queue> = Map(),  // each topic's waiting offers, while it has any
   shortened: List<Text> = [],  // the topics whose queues have lost an offer to an eviction
   outcomes: Map<OfferId, Outcome> = Map(),  // each is kept until its ticket is dropped
+  sockets: Map<OfferId, net.ConnId> = Map(),  // where each offer came from, for as long
   last_offer_id: OfferId = 0,
 }
 
@@ -59,7 +61,7 @@ pub type SharedBroker {
 // asking.
 type Queue { offers: List<Offer> = [], is_held_back: Bool = false }
 
-pub type Outcome = admitted(Receipt) | refused(short: Size) | sender_evicted
+pub type Outcome = admitted(Receipt) | refused(short: Size) | sender_evicted | sender_reset
 
 // However a connection ends, its Ticket is dropped, which withdraws an offer that's still waiting.
 pub unique type Ticket { topic: Text, id: OfferId, deadline: MonotonicTime }
@@ -90,10 +92,11 @@ pub fn offer_in_turn(
   fallback: Fallback,
   deadline: MonotonicTime,
   sender: Sender?,
+  socket: net.ConnId? = none,
 ) -> Ticket fails tasks.CancelReason {
   semaphore.with_permit_from(
     request => Hub.line_up(name, request),
-    () => Hub.offer(name, message, fallback, deadline, sender),
+    () => Hub.offer(name, message, fallback, deadline, sender, socket),
   )
 }
 
@@ -245,9 +248,11 @@ fn SharedBroker.offer(
   fallback: Fallback,
   deadline: MonotonicTime,
   take sender: Sender?,
+  socket: net.ConnId?,
 ) -> Ticket {
   @last_offer_id += 1
   id = @last_offer_id
+  if socket is some(source) { @sockets[id] = source }
   if sender is some(reader) and @is_evicted(reader.topic, reader.id) {
     @announce(id, :sender_evicted)
   } else {
@@ -265,6 +270,7 @@ fn SharedBroker.is_held_back(self, name: Str) -> Bool { @queues.get(name)?.is_he
 
 fn SharedBroker.withdraw(edit self, name: Str, id: OfferId) {
   @outcomes.swap_remove(id)
+  @sockets.swap_remove(id)
   if @take_offer(name, id) is not none { @settle_offers(name) }
 }
 
@@ -303,6 +309,12 @@ fn SharedBroker.settle_some(edit self, name: Str) -> Bool {
 
 fn SharedBroker.admit(edit self, name: Str, id: OfferId) {
   offer = @take_offer(name, id) else panic("the offer is in its queue")
+
+  // The sender's own task may not have had a chance to notice.
+  if @sockets.get(id) is some(socket) and Net.peek(socket) is :broken {
+    return @announce(id, :sender_reset)
+  }
+
   receipt = @broker.admit(name, offer.message)
   @announce(id, :admitted(receipt))
   on_message(name).wake_all()

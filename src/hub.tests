@@ -113,7 +113,7 @@ fn take_step(edit desk: Desk, edit tickets: List<Ticket>, step: Step, number: In
       at = if from_newest is some(count) { desk.free_member(count) } else { none }
       sender = at.map(index => Sender { topic: desk.model.members[index].name.name, id: index + 1 })
       deadline = Clock.monotonic() + 1s * seconds
-      ticket = Hub.offer(name.name, sent.bytes, fallback, deadline, sender)
+      ticket = Hub.offer(name.name, sent.bytes, fallback, deadline, sender, none)
       ends = desk.now + seconds
       desk.waiting.push(Offered { id: ticket.id, name, sent, fallback, ends, sender: at })
       tickets.push(ticket)
@@ -205,7 +205,7 @@ test "a message isn't forced on a reader that's asking, nor just as its next is 
   id = Hub.subscribe("news", :this_machine, 2, :disconnect)
   for byte in 1..=2 { _ = Hub.publish("news", [u8(byte)]) }
   Hub.ask(id)
-  ticket = Hub.offer("news", List.filled(4097, u8(3)), :force, Clock.monotonic(), none)
+  ticket = Hub.offer("news", List.filled(4097, u8(3)), :force, Clock.monotonic(), none, none)
   expect Hub.is_held_back("news")
   expect Hub.next("news", id)?.message == [1]
   expect Hub.is_held_back("news") and Hub.outcome(ticket.id) is none

@@ -257,7 +257,14 @@ fn take_offer(
 ) -> Ticket {
   message = read_message(edit connection, membership, size)
   sender = membership.map(member => Sender { topic: member.topic, id: member.id })
-  hub.offer_in_turn(name, message, fallback, Clock.monotonic() + wait, sender) catch _ {
+  hub.offer_in_turn(
+    name,
+    message,
+    fallback,
+    Clock.monotonic() + wait,
+    sender,
+    connection.socket,
+  ) catch _ {
     fail listener.EndReason.draining
   }
 }
@@ -272,6 +279,7 @@ fn send_outcome(edit connection: Connection, ticket: Ticket) {
     :admitted(receipt) => connection.send("ok readers={receipt.readers} short={receipt.short}\n")
     :refused(short) => connection.send("error no-room short={short}\n")
     :sender_evicted => fail Dismissal.cannot_pay
+    :sender_reset => fail listener.EndReason.aborted
   }
 }
 
