@@ -7,6 +7,7 @@ import ./harness { Client, connect, expect_line }
 data Crowd { readers: Int, allowance: Int, senders: Int, command: Text }
 
 const publishers = Crowd { readers: 700, allowance: 16, senders: 300, command: "publish t 1" }
+const forcers = Crowd { readers: 500, allowance: 1, senders: 500, command: "offer t 1 0 force" }
 
 // Returns whether the reader got the offered message, among all of the others.
 fn read_all(edit reader: Client, expected: Int) -> Bool {
@@ -36,7 +37,9 @@ fn check<E>(crowd: Crowd, make_offer: fn() -> Bool fails E) {
     expect_line(reply, "ok reader={i + 1}")
   }
 
+  // A busy broker is slow to take new clients, so these have to be in before they start.
   var senders = List.filled_by(crowd.senders, _ => connect())
+  for edit sender in senders { expect_line(sender.ask("next\n"), "error not-subscribed") }
   for edit sender in senders { sender.send_now("{crowd.command}\nx\n".repeat(2)) }
   _ = tasks.sleep(500ms)
   has_gone_in = make_offer()
@@ -67,6 +70,19 @@ fn offer_and_reset(fallback: Str) -> Bool {
   Net.peek(sender.connection.socket) is :has_input
 }
 
+fn offer_briefly() -> Bool {
+  var sender = connect()
+  started = Clock.monotonic()
+  reply = sender.ask("offer t 4 100 refuse\nGONE\n")
+  waited = Clock.monotonic() - started
+  Console.print("{reply}, after {waited}")
+  if waited > 600ms { panic("the reply came over half a second late") }
+  if reply.starts_with("ok ") { return true }
+  if not reply.starts_with("error no-room short=") { panic("the offer got {reply}") }
+  false
+}
+
 fn main() {
   for fallback in ["refuse", "force"] { check(publishers, () => offer_and_reset(fallback)) }
+  for crowd in [publishers, forcers] { check(crowd, offer_briefly) }
 }
