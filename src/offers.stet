@@ -74,6 +74,13 @@ pub fn decide(queue: [Offer], readers: [Reader], now: MonotonicTime) -> Decision
     at == 0 and every reader in readers { not queue[at].leaves_short(reader) }
   }
 
+  // Whatever is ahead of a `refuse` offer, nothing else happens until it's told that it's too late.
+  claim every offer in queue {
+    if offer.fallback is :refuse and offer.deadline < now {
+      result is :refuse(ids) and ids.has(offer.id)
+    }
+  }
+
   hopeless = in_vain(queue, readers)
   if not hopeless.is_empty() { return :refuse(hopeless) }
   first = queue.first() else return :wait

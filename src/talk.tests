@@ -67,3 +67,19 @@ test "whatever an offer is waiting behind, a reset withdraws it" {
     net.reset(sender)
   })
 }
+
+test "whatever a refuse offer is waiting behind, it's refused when its time is up" {
+  ms = each(0, 100, 1000)
+
+  // A later command that has to wait mustn't keep the reply back.
+  own_count = each(0, 1)
+  behind_each_obstacle(own_count, () => {
+    commands = "offer news 4 {ms} refuse\nGONE\n" + Obstacle.publish.command.repeat(own_count)
+    started = Clock.monotonic()
+    sender = net.connect("127.0.0.1", 8090)
+    sender.add(commands)
+    expect sender.next()?.utf8_lossy() == "error no-room short=1\n"
+    expect ms <= (Clock.monotonic() - started).ms() < ms + 50
+    wait(30s)
+  })
+}
