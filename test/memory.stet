@@ -39,12 +39,18 @@ data Queued { to_send: Int, to_read: Int }
 // closed.
 fn socket_queues() -> List<Queued> {
   port = ":{Int(harness.listen_port()).hex(4).upper_ascii()}"
-  io.read("/proc/net/tcp").utf8_lossy().lines().filter_map(line => {
+
+  // The file repeats some rows if other sockets come and go while it's being read.
+  var by_client = Map<Text, Queued>()
+  table_text = io.read("/proc/net/tcp").utf8_lossy()
+  for line in table_text.lines() {
     fields = line.words().list()
-    if not fields[1].ends_with(port) { return none }
+    if not fields[1].ends_with(port) { continue }
     sizes = fields[4].split(':').map(queue => queue.parse_digits(16) else panic("no queue's size"))
-    Queued { to_send: sizes[0], to_read: sizes[1] }
-  })
+    by_client[fields[2]] = Queued { to_send: sizes[0], to_read: sizes[1] }
+  }
+
+  by_client.values()
 }
 
 fn fullest_socket() -> Int {
