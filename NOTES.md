@@ -26,11 +26,14 @@
 10. An offer that's waiting, refused or withdrawn takes no page, changes no charge and reaches no
     reader. The broker keeps to its stated memory bounds however many are waiting.
 11. An offer is never left waiting once it can go in or its time is up, and it goes in at most once.
+    But a forced message may still wait for the broker to answer readers that have asked.
 12. A `resize` that's refused changes nothing.
 13. Pages that I hand back can be granted to anyone at once, and when I ask for more, only the extra
     pages have to be available.
 14. Connections, open or finished, never hold more memory than README.md allows for `--max-clients`
     of them.
+15. Whatever is ahead of my `refuse` offer, it doesn't go in once its time is up, and I'm told so
+    promptly.
 
 ## Other rules
 - A client is one connection, reads one topic and doesn't sign in. So anyone who can connect may
@@ -75,12 +78,13 @@
   A `refuse` offer is then refused at once, and a `force` offer waits only for the others.
 - Rule 8 holds for a forced message as for a `publish`, even if the reader is lagging. So it waits for
   the broker to answer that reader, but never for a client.
-- An offer joins its topic's queue after any publishes that are waiting under rule 8, and its time
-  runs meanwhile. So only offers that came before such a publish can take the room ahead of it.
+- An offer can't go in before any earlier publish that's waiting under rule 8, so only offers that
+  came before such a publish can take the room ahead of it. Its time runs meanwhile, and it can be
+  refused, with `short=0` if no reader is short. An offer with an MS of 0 gets one look, as it arrives.
 - An offer is withdrawn by a shutdown, or when its sender is disconnected for not paying. Once a
   shutdown has begun, no offer goes in, even one that has room.
-- Closing the sending side doesn't withdraw an offer. A reset ends the connection within half a
-  second, which withdraws its offer if that's still waiting.
+- Closing the sending side doesn't withdraw an offer. A reset does, within half a second, whatever
+  it's waiting behind, and no offer goes in once the broker's system has had the reset.
 
 ## Other rules, for resizing
 - A reader keeps its id, topic and policy, its count of lost messages, and whether it's lagging.

@@ -1,7 +1,6 @@
 // Shares the broker among the connections, wakes the ones that a change affects, and keeps the
 // offers that are waiting for room.
 import net
-import semaphore { Semaphore }
 import tasks
 import server/listener
 import ./broker { Broker, Receipt, Refusal, Report }
@@ -12,6 +11,7 @@ import ./topic { Allowance, Delivery, Origin, Policy, Reader, ReaderId }
 const published = tasks.Notify.new()
 const evicted = tasks.Notify.new()
 const answered = tasks.Notify.new()
+const line_moved = tasks.Notify.new()
 const offer_changed = tasks.Notify.new()
 
 // Woken when the topic gets a message.
@@ -20,10 +20,14 @@ pub fn on_message(name: Str) -> tasks.Notify { published.derive_from_text(name) 
 // Woken when one of the topic's readers is disconnected because it can't pay.
 pub fn on_eviction(name: Str) -> tasks.Notify { evicted.derive_from_text(name) }
 
-// Woken when one of the topic's readers has had its `next` answered, or has left.
+// Woken when one of the topic's readers has had its `next` answered or has left, and when one of
+// its offers stops waiting.
 fn on_answer(name: Str) -> tasks.Notify { answered.derive_from_text(name) }
 
-// Woken when the offer is settled or held back.
+// Woken when the publish is first in its line.
+fn on_turn(arrival: Int) -> tasks.Notify { line_moved.derive(arrival) }
+
+// Woken when the offer is settled, or when it's held back and a reader has been answered.
 fn on_offer(id: OfferId) -> tasks.Notify { offer_changed.derive(id) }
 
 // The broker is edited in place, since a draft of it would be a second copy of the messages.
@@ -32,7 +36,9 @@ pub shared port Hub = SharedBroker {
   resize,
   leave,
   line_up,
-  would_overrun,
+  is_first,
+  must_wait,
+  leave_line,
   publish,
   ask,
   next,
@@ -40,8 +46,7 @@ pub shared port Hub = SharedBroker {
   is_evicted,
   has_news,
   offer,
-  settle_offers,
-  is_held_back,
+  revisit,
   outcome,
   withdraw,
 }
@@ -49,17 +54,16 @@ pub shared port Hub = SharedBroker {
 pub type SharedBroker {
   broker: Broker,
   asking: Set<ReaderId> = Set(),  // the readers with a `next` that has yet to be answered
-  lines: Map<Text, Semaphore> = Map(),  // each topic's publishers, while it has any
+  lines: Map<Text, List<Int>> = Map(),  // each topic's waiting publishes, while it has any
   queues: Map<Text, Queue> = Map(),  // each topic's waiting offers, while it has any
   shortened: List<Text> = [],  // the topics whose queues have lost an offer to an eviction
   outcomes: Map<OfferId, Outcome> = Map(),  // each is kept until its ticket is dropped
   sockets: Map<OfferId, net.ConnId> = Map(),  // where each offer came from, for as long
-  last_offer_id: OfferId = 0,
+  last_arrival: Int = 0,  // Publishes and offers are numbered together. That's an offer's id.
 }
 
-// A queue is held back while a message that's due to be forced would overrun a reader that's
-// asking.
-type Queue { offers: List<Offer> = [], is_held_back: Bool = false }
+// A message that's due to be forced is held back while it would overrun a reader that's asking.
+type Queue { offers: List<Offer> = [], held_back: OfferId? = none, decided_at: MonotonicTime }
 
 pub type Outcome = admitted(Receipt) | refused(short: Size) | sender_evicted | sender_reset
 
@@ -67,63 +71,31 @@ pub type Outcome = admitted(Receipt) | refused(short: Size) | sender_evicted | s
 pub unique type Ticket { topic: Text, id: OfferId, deadline: MonotonicTime }
   cleanup Hub.withdraw(topic, id)
 
+// A publish's place in its topic's line.
+unique type Place { topic: Text, arrival: Int } cleanup Hub.leave_line(topic, arrival)
+
 pub fn SharedBroker.new(take broker: Broker) -> SharedBroker { SharedBroker { broker } }
 
 // Publishes a message, but first lets any reader that it would overrun take the ones that it has
 // asked for. Publishers wait in line, so that a flood can't take all of the room as it's made.
 pub fn publish_in_turn(name: Str, message: Message) -> Size fails tasks.CancelReason {
-  semaphore.with_permit_from(
-    request => Hub.line_up(name, request),
-    () => {
-      if not on_answer(name).wait_until(() => not Hub.would_overrun(name, pages_for(message))) {
-        fail_canceled()
-      }
-
-      Hub.publish(name, message)
-    },
-  )
-}
-
-// An offer joins its queue after the publishers who are in line. Otherwise a stream of offers could
-// take all of the room that they're waiting for.
-pub fn offer_in_turn(
-  name: Str,
-  message: Message,
-  fallback: Fallback,
-  deadline: MonotonicTime,
-  sender: Sender?,
-  socket: net.ConnId? = none,
-) -> Ticket fails tasks.CancelReason {
-  semaphore.with_permit_from(
-    request => Hub.line_up(name, request),
-    () => Hub.offer(name, message, fallback, deadline, sender, socket),
-  )
+  place = Hub.line_up(name)
+  can_go = on_turn(place.arrival).wait_until(() => Hub.is_first(name, place.arrival))
+    and on_answer(name).wait_until(() => not Hub.must_wait(name, pages_for(message)))
+  if not can_go { fail_canceled() }
+  Hub.publish(name, message)
 }
 
 pub fn Ticket.outcome(self) -> Outcome? { Hub.outcome(@id) }
 
-// Waits up to `timeout` for the offer to need attention, and gives it that. The hub settles offers
-// by itself, except that it has no timer and can't wait for a reader that's asking.
+// Gives the offer any attention that it needs, and waits up to `timeout` for it to need more. The
+// hub settles offers by itself, except that it has no timer and can't wait for a reader's answer.
 pub fn Ticket.attend(self, timeout: Duration) fails tasks.CancelReason {
-  _ = on_offer(@id).wait_until(
-    min(@deadline - Clock.monotonic(), timeout),
-    () => @outcome() is not none or Hub.is_held_back(@topic),
-  )
+  time_left = @deadline - Clock.monotonic()
+  Hub.revisit(@topic, @id, @deadline)
+  if @outcome() is not none { return }
+  _ = on_offer(@id).wait(if time_left > 0s { min(time_left, timeout) } else { timeout })
   if tasks.is_canceled() { fail_canceled() }
-  if @outcome() is none and @deadline <= Clock.monotonic() { Hub.settle_offers(@topic) }
-  if @outcome() is none and Hub.is_held_back(@topic) { force_in_turn(@topic) }
-}
-
-// A forced message waits as a publish does, for the readers that it would overrun to be answered.
-fn force_in_turn(name: Str) fails tasks.CancelReason {
-  semaphore.with_permit_from(
-    request => Hub.line_up(name, request),
-    () => loop {
-      Hub.settle_offers(name)
-      if not Hub.is_held_back(name) { break }
-      if on_answer(name).wait() is not :woke { fail_canceled() }
-    },
-  )
 }
 
 fn fail_canceled() -> never {
@@ -160,15 +132,28 @@ fn SharedBroker.leave(edit self, name: Str, id: ReaderId) {
   @settle_offers(name)
 }
 
-fn SharedBroker.line_up(edit self, name: Str, request: semaphore.Request) -> semaphore.Response {
-  edit line = @lines.get_or_insert_by(name, () => Semaphore.new(1))
-  response = line.handle(request)
-  if line.is_idle() { _ = @lines.swap_remove(name) }
-  response
+fn SharedBroker.line_up(edit self, name: Str) -> Place {
+  @last_arrival += 1
+  @lines.get_or_insert(name, []).push(@last_arrival)
+  Place { topic: name, arrival: @last_arrival }
 }
 
-fn SharedBroker.would_overrun(self, name: Str, pages: MessagePages) -> Bool {
-  overruns(@broker.readers(name), @asking, pages)
+fn SharedBroker.is_first(self, name: Str, arrival: Int) -> Bool {
+  @lines.get(name)?.first() == arrival
+}
+
+// An offer that's held back came before every publish in the line, which mustn't take its room.
+fn SharedBroker.must_wait(self, name: Str, pages: MessagePages) -> Bool {
+  @held_back(name) is not none or overruns(@broker.readers(name), @asking, pages)
+}
+
+fn SharedBroker.leave_line(edit self, name: Str, arrival: Int) {
+  edit line = @lines.get(name) else return
+  line.retain(other => other != arrival)
+  if line.first() is some(first) { on_turn(first).wake_all() } else { _ = @lines.swap_remove(name) }
+  if @queues.get(name)?.offers.last()?.id is some(newest) and newest > arrival {
+    @settle_offers(name)
+  }
 }
 
 // Whether a message would take a reader past its allowance while it's asking for an earlier one.
@@ -216,6 +201,7 @@ fn SharedBroker.has_news(self, name: Str, id: ReaderId) -> Bool {
 fn SharedBroker.stop_asking(edit self, name: Str, id: ReaderId) {
   @asking.swap_remove(id)
   on_answer(name).wake_all()
+  if @held_back(name) is some(offer) { on_offer(offer).wake_all() }
 }
 
 // Tells the readers that a change has disconnected, and withdraws their offers to any topic.
@@ -241,24 +227,29 @@ fn SharedBroker.handle_evictions(edit self, name: Str, expected_readers: Int) {
 }
 
 // The message waits here, outside the pool, so that it can go in within the change that makes room.
+// It joins its queue at once, even behind a publish, so that it can always be refused or withdrawn.
 fn SharedBroker.offer(
   edit self,
   name: Str,
   take message: Message,
   fallback: Fallback,
-  deadline: MonotonicTime,
+  wait: Duration,
   take sender: Sender?,
   socket: net.ConnId?,
 ) -> Ticket {
-  @last_offer_id += 1
-  id = @last_offer_id
+  @last_arrival += 1
+  id = @last_arrival
+  now = Clock.monotonic()
+  deadline = now + wait
   if socket is some(source) { @sockets[id] = source }
   if sender is some(reader) and @is_evicted(reader.topic, reader.id) {
     @announce(id, :sender_evicted)
   } else {
-    @queues.get_or_insert(name, Queue {}).offers
+    @queues.get_or_insert(name, Queue { decided_at: now }).offers
       .push(Offer { id, message, fallback, deadline, sender })
-    @settle_offers(name)
+
+    // The clock is only read again after this, or an offer with no time to wait would be late.
+    if @settle_some(name, now) { @settle_offers(name) }
   }
 
   Ticket { topic: name, id, deadline }
@@ -266,7 +257,15 @@ fn SharedBroker.offer(
 
 fn SharedBroker.outcome(self, id: OfferId) -> Outcome? { @outcomes.get(id) }
 
-fn SharedBroker.is_held_back(self, name: Str) -> Bool { @queues.get(name)?.is_held_back else false }
+fn SharedBroker.held_back(self, name: Str) -> OfferId? { (try @queues.get(name)).held_back }
+
+// Settles the queue again, if the offer is held back or its time has run out since the last time.
+fn SharedBroker.revisit(edit self, name: Str, id: OfferId, deadline: MonotonicTime) {
+  queue = @queues.get(name) else return
+  if queue.held_back == id or queue.decided_at < deadline <= Clock.monotonic() {
+    @settle_offers(name)
+  }
+}
 
 fn SharedBroker.withdraw(edit self, name: Str, id: OfferId) {
   @outcomes.swap_remove(id)
@@ -276,27 +275,35 @@ fn SharedBroker.withdraw(edit self, name: Str, id: OfferId) {
 
 // Every change ends here, so that no offer is left waiting that needn't be.
 fn SharedBroker.settle_offers(edit self, name: Str) {
-  while @settle_some(name) {}
+  while @settle_some(name, Clock.monotonic()) {}
   while @shortened.pop() is some(other) {
-    while @settle_some(other) {}
+    while @settle_some(other, Clock.monotonic()) {}
   }
 }
 
 // Returns false if there's no offer to settle yet.
-fn SharedBroker.settle_some(edit self, name: Str) -> Bool {
+fn SharedBroker.settle_some(edit self, name: Str, now: MonotonicTime) -> Bool {
   edit queue = @queues.get(name) else return false
-  queue.is_held_back = false
+  queue.held_back = none
+  queue.decided_at = now
 
   // A shutdown dismisses the readers, which mustn't be taken for room.
   if listener.is_draining() { return false }
-  match offers.decide(queue.offers, @broker.readers(name), Clock.monotonic()) {
+
+  // An offer can't pass a publish, or a stream of them could take all of the room that it needs.
+  eligible = if @lines.get(name)?.first() is some(first) {
+    queue.offers.count(offer => offer.id < first)
+  } else {
+    queue.offers.size
+  }
+
+  match offers.decide(queue.offers, eligible, @broker.readers(name), now) {
     :wait => return false
     :refuse(ids) => for id in ids { @refuse(name, id) }
     :admit(at) => {
       id = queue.offers[at].id
       if overruns(@broker.readers(name), @asking, pages_for(queue.offers[at].message)) {
-        queue.is_held_back = true
-        on_offer(id).wake_all()
+        queue.held_back = id
         return false
       }
 
@@ -331,6 +338,7 @@ fn SharedBroker.take_offer(edit self, name: Str, id: OfferId) -> Offer? {
   offer = queue.offers.remove(try queue.offers.find_where(each => each.id == id))
   queue.offers.shrink_to_fit()  // A queue mustn't keep the room for a crowd that has gone.
   if queue.offers.is_empty() { _ = @queues.swap_remove(name) }
+  on_answer(name).wake_all()
   offer
 }
 

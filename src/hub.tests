@@ -9,7 +9,7 @@ const pool = 60
 type SmallAllowance = Int where 1 <= it <= 5
 type Seconds = Int where 0 <= it <= 3
 
-// A step names a reader or an offer by its position, counted from the newest.
+// A step names a reader, an offer or a waiting publish by its position, counted from the newest.
 type Step =
   | subscribe(Name, SmallAllowance, Policy)
   | publish(Name, Body)
@@ -18,6 +18,8 @@ type Step =
   | next(u8)
   | leave(u8)
   | withdraw(u8)
+  | line_up(Name)
+  | leave_line(u8)
   | wait_a_second
 
 // `sender` is a position among the members.
@@ -26,6 +28,7 @@ data Offered { id: OfferId, name: Name, sent: Sent, fallback: Fallback, ends: In
 type Desk {
   model: Model = Model { pool },
   waiting: List<Offered> = [],
+  publishes: List<(Name, Int)> = [],  // those that are waiting, and when each arrived
   outcomes: Map<OfferId, Outcome> = Map(),
   now: Int = 0,
 }
@@ -39,7 +42,12 @@ fn Desk.is_in_vain(self, offered: Offered) -> Bool {
     and @model.short_readers(offered.name, offered.sent).any(at => @cannot_make_room(offered, at))
 }
 
+fn Desk.is_behind_publish(self, offered: Offered) -> Bool {
+  @publishes.any(((name, arrival)) => name == offered.name and arrival < offered.id)
+}
+
 fn Desk.can_go_in(self, offered: Offered) -> Bool {
+  if @is_behind_publish(offered) { return false }
   if @waiting.any(other => other.name == offered.name and other.id < offered.id) { return false }
   @model.short_readers(offered.name, offered.sent).all(at => {
     offered.fallback is :force and (@model.members[at].is_lagging or @cannot_make_room(offered, at))
@@ -59,16 +67,19 @@ fn Desk.settle_one(edit self, name: Name) -> Bool {
   }
 
   queue = @waiting.filter(offered => offered.name == name)
-  due = queue.first_where(offered => @is_in_vain(offered))
-    else queue.first_where(offered => @can_go_in(offered) or offered.ends <= @now)
-    else return false
-  outcome: Outcome = if due.fallback is :force or @can_go_in(due) {
-    :admitted(@model.admit(name, due.sent))
-  } else {
-    :refused(@model.short_readers(name, due.sent).size)
+  refusable = queue.filter(offered => offered.fallback is :refuse and not @can_go_in(offered))
+  var refused = refusable.filter(offered => offered.ends <= @now)
+  if refused.is_empty() { refused = refusable.filter(offered => @is_in_vain(offered)) }
+  for offered in refused {
+    @finish(offered, :refused(@model.short_readers(name, offered.sent).size))
   }
 
-  @finish(due, outcome)
+  if not refused.is_empty() { return true }
+  due = queue.first_where(offered => {
+    @can_go_in(offered) or (offered.ends <= @now and not @is_behind_publish(offered))
+  }) else return false
+
+  @finish(due, :admitted(@model.admit(name, due.sent)))
   true
 }
 
@@ -95,7 +106,13 @@ fn refusal_of_resize(name: Str, id: ReaderId, allowance: Allowance) -> Refusal? 
 }
 
 // Returns the topic that the step changed.
-fn take_step(edit desk: Desk, edit tickets: List<Ticket>, step: Step, number: Int) -> Name? {
+fn take_step(
+  edit desk: Desk,
+  edit tickets: List<Ticket>,
+  edit places: List<Place>,
+  step: Step,
+  number: Int,
+) -> Name? {
   match step {
     :subscribe(name, allowance, policy) => {
       if desk.model.granted() + allowance > pool { return none }
@@ -112,8 +129,7 @@ fn take_step(edit desk: Desk, edit tickets: List<Ticket>, step: Step, number: In
       sent = numbered_message(body, number)
       at = if from_newest is some(count) { desk.free_member(count) } else { none }
       sender = at.map(index => Sender { topic: desk.model.members[index].name.name, id: index + 1 })
-      deadline = Clock.monotonic() + 1s * seconds
-      ticket = Hub.offer(name.name, sent.bytes, fallback, deadline, sender, none)
+      ticket = Hub.offer(name.name, sent.bytes, fallback, 1s * seconds, sender, none)
       ends = desk.now + seconds
       desk.waiting.push(Offered { id: ticket.id, name, sent, fallback, ends, sender: at })
       tickets.push(ticket)
@@ -151,10 +167,27 @@ fn take_step(edit desk: Desk, edit tickets: List<Ticket>, step: Step, number: In
       desk.outcomes.swap_remove(ticket.id)
       Name.from_name(ticket.topic)
     }
+    :line_up(name) => {
+      place = Hub.line_up(name.name)
+      desk.publishes.push((name, place.arrival))
+      places.push(place)
+      name
+    }
+    :leave_line(from_newest) => {
+      if places.is_empty() { return none }
+      at = places.size - 1 - Int(from_newest) % places.size
+      _ = places.remove(at)
+      desk.publishes.remove(at).0
+    }
     :wait_a_second => {
       _ = tasks.sleep(1s)
       desk.now += 1
-      for name in Name.all { Hub.settle_offers(name.name) }
+      for name in Name.all {
+        for ticket in tickets {
+          if ticket.topic == name.name { Hub.revisit(ticket.topic, ticket.id, ticket.deadline) }
+        }
+      }
+
       :news
     }
   }
@@ -162,9 +195,12 @@ fn take_step(edit desk: Desk, edit tickets: List<Ticket>, step: Step, number: In
 
 fn compare_with_model(steps: [Step]) {
   sim.set_max_delay(0ms)
-  var desk = Desk {}, tickets = List<Ticket>()
+  var desk = Desk {}, tickets = List<Ticket>(), places = List<Place>()
   for number, step in steps {
-    if take_step(edit desk, edit tickets, step, number) is some(name) { desk.settle(name) }
+    if take_step(edit desk, edit tickets, edit places, step, number) is some(name) {
+      desk.settle(name)
+    }
+
     expect_agreement(Hub.report(), desk.model)
     for ticket in tickets {
       expect Hub.outcome(ticket.id) == desk.outcomes.get(ticket.id)
@@ -172,7 +208,8 @@ fn compare_with_model(steps: [Step]) {
   }
 
   tickets.clear()
-  expect Hub.queues.is_empty() and Hub.outcomes.is_empty()
+  places.clear()
+  expect Hub.queues.is_empty() and Hub.outcomes.is_empty() and Hub.lines.is_empty()
 }
 
 with Hub = SharedBroker(Broker(pool, 5))
@@ -184,7 +221,7 @@ fn busy_step(edit rng: random.Rng) -> Step {
   name: Name = if rng.below(4) == 0 { :sport } else { :news }
   body: Body = if rng.below(2) == 0 { :short } else { Body.all[rng.below(5)] }
   sender: u8? = if rng.below(3) == 0 { u8(rng.below(4)) } else { none }
-  match rng.below(34) {
+  match rng.below(37) {
     0..=1 => :subscribe(name, 1 + rng.below(5), Policy.all[rng.below(2)])
     2..=3 => :publish(name, body)
     4..=13 => :offer(name, body, Fallback.all[rng.below(2)], rng.below(4), sender)
@@ -192,6 +229,8 @@ fn busy_step(edit rng: random.Rng) -> Step {
     25..=26 => :leave(u8(rng.below(8)))
     27 => :withdraw(u8(rng.below(4)))
     28..=31 => :resize(u8(rng.below(6)), 1 + rng.below(5))
+    32 => :line_up(name)
+    33..=34 => :leave_line(u8(rng.below(4)))
     else => :wait_a_second
   }
 }
@@ -205,23 +244,23 @@ test "a message isn't forced on a reader that's asking, nor just as its next is 
   id = Hub.subscribe("news", :this_machine, 2, :disconnect)
   for byte in 1..=2 { _ = Hub.publish("news", [u8(byte)]) }
   Hub.ask(id)
-  ticket = Hub.offer("news", List.filled(4097, u8(3)), :force, Clock.monotonic(), none, none)
-  expect Hub.is_held_back("news")
+  ticket = Hub.offer("news", List.filled(4097, u8(3)), :force, 0s, none, none)
+  expect Hub.queues.get("news")?.held_back == ticket.id
   expect Hub.next("news", id)?.message == [1]
-  expect Hub.is_held_back("news") and Hub.outcome(ticket.id) is none
+  expect Hub.queues.get("news")?.held_back == ticket.id and Hub.outcome(ticket.id) is none
   if each(true, false) {
     Hub.ask(id)
     expect Hub.next("news", id)?.message == [2]
     expect Hub.outcome(ticket.id) == :admitted(Receipt { readers: 1, short: 0 })
   } else {
-    Hub.settle_offers("news")
+    ticket.attend(0s)
     expect Hub.outcome(ticket.id) == :admitted(Receipt { readers: 1, short: 1 })
   }
 }
 
 fn offer_many(count: Int) {
   for _ in 0..count {
-    ticket = offer_in_turn("news", ['o'], :refuse, Clock.monotonic() + 1m, none)
+    ticket = Hub.offer("news", ['o'], :refuse, 1m, none, none)
     while ticket.outcome() is none { ticket.attend(1s) }
   }
 }

@@ -36,25 +36,29 @@ spec fn Offer.is_in_vain(self, readers: [Reader]) -> Bool {
 }
 
 // Whether the offer, at this position in its queue, has nobody left to wait for.
-spec fn Offer.can_go_in(self, at: Int, readers: [Reader]) -> Bool {
-  at == 0 and every reader in readers {
+spec fn Offer.can_go_in(self, at: Int, eligible: Int, readers: [Reader]) -> Bool {
+  at == 0 and at < eligible and every reader in readers {
     if @leaves_short(reader) {
       @fallback is :force and (reader.is_lagging or @cannot_get_room_from(reader))
     }
   }
 }
 
-// Says what to do next with a topic's queue.
-pub fn decide(queue: [Offer], readers: [Reader], now: MonotonicTime) -> Decision {
+// Says what to do next with a topic's queue. Only its first `eligible` offers may go in, since the
+// rest came after a publish that's still waiting.
+pub fn decide(queue: [Offer], eligible: Size, readers: [Reader], now: MonotonicTime) -> Decision {
+  require eligible <= queue.size
   proved require readers.all_distinct(reader => reader.id)
 
   claim (result is :wait) == every at, offer in queue {
-    now < offer.deadline and not offer.can_go_in(at, readers) and not offer.is_in_vain(readers)
+    (now < offer.deadline or (offer.fallback is :force and at >= eligible))
+      and not offer.can_go_in(at, eligible, readers)
+      and not offer.is_in_vain(readers)
   }
 
   claim if result is :admit(at) {
-    at < queue.size
-      and (queue[at].can_go_in(at, readers)
+    at < eligible
+      and (queue[at].can_go_in(at, eligible, readers)
         or (queue[at].fallback is :force and queue[at].deadline <= now))
   }
 
@@ -63,7 +67,7 @@ pub fn decide(queue: [Offer], readers: [Reader], now: MonotonicTime) -> Decision
       any at, offer in queue {
         offer.id == id
           and offer.fallback is :refuse
-          and not offer.can_go_in(at, readers)
+          and (offer.deadline < now or not offer.can_go_in(at, eligible, readers))
           and (offer.deadline <= now or offer.is_in_vain(readers))
       }
     }
@@ -81,15 +85,19 @@ pub fn decide(queue: [Offer], readers: [Reader], now: MonotonicTime) -> Decision
     }
   }
 
+  has_room = eligible > 0 and not readers.any(reader => queue[0].waits_for(reader))
+
+  // An offer with no time to wait gets one look, at the instant of its deadline.
+  is_just_in_time = has_room and queue[0].deadline == now
+  late = queue[Int(is_just_in_time)..].filter_map(offer => {
+    if offer.fallback is :refuse and offer.deadline <= now { offer.id } else { none }
+  })
+
+  if not late.is_empty() { return :refuse(late) }
   hopeless = in_vain(queue, readers)
   if not hopeless.is_empty() { return :refuse(hopeless) }
-  first = queue.first() else return :wait
-  if not readers.any(reader => first.waits_for(reader)) { return :admit(0) }
-  at = queue.find_where(offer => offer.deadline <= now) else return :wait
-  match queue[at].fallback {
-    :force => :admit(at)
-    :refuse => :refuse([queue[at].id])
-  }
+  if has_room { return :admit(0) }
+  :admit(queue[..eligible].find_where(offer => offer.deadline <= now) else return :wait)
 }
 
 fn Offer.waits_for(self, reader: Reader) -> Bool {

@@ -16,7 +16,7 @@ fn sent_by(id: ReaderId, offer: Offer) -> Offer {
 
 // Each offer's id is its position.
 fn decision(queue: [Offer], readers: [Reader], at: MonotonicTime = now) -> Decision {
-  decide(List.filled_by(queue.size, id => Offer { ..queue[id], id }), readers, at)
+  decide(List.filled_by(queue.size, id => Offer { ..queue[id], id }), queue.size, readers, at)
 }
 
 test "an offer goes in just if every reader has room, even with no time to wait" {
@@ -65,4 +65,17 @@ test "a sender that has room itself waits for the others" {
 test "every offer that's in vain is refused at once" {
   queue = [offer_of(3, :refuse), offer_of(3, :force), sent_by(1, offer_of(1, :refuse))]
   expect decision(queue, [reader_with(1, 2, 2)]) == :refuse([0, 2])
+}
+
+test "a refuse offer whose time is up is refused, even if it has room by then" {
+  queue = [offer_of(1, :refuse), offer_of(1, :force), offer_of(1, :refuse)]
+  expect decision(queue, [reader_with(1, 9, 0)], now + 1001ms) == :refuse([0, 2])
+}
+
+test "behind a publish, an offer can only be refused" {
+  readers = [reader_with(1, 2, 0)]
+  expect decide([offer_of(1, each(Fallback.all))], 0, readers, now) == :wait
+  expect decide([offer_of(1, :force, 0s)], 0, readers, now) == :wait
+  expect decide([offer_of(1, :refuse, 0s)], 0, readers, now) == :refuse([0])
+  expect decide([offer_of(3, :refuse)], 0, readers, now) == :refuse([0])
 }

@@ -13,6 +13,7 @@ import ./topic { Allowance, Origin, Policy, ReaderId }
 
 const request_timeout = 60s
 const shutdown_check_interval = 500ms
+const reset_check_interval = 250ms  // A reset has to withdraw an offer within half a second.
 
 pub type ClientCount = Int where 1 <= it <= 4096
 type MessageSize = Int where 0 <= it <= max_message_size
@@ -257,22 +258,14 @@ fn take_offer(
 ) -> Ticket {
   message = read_message(edit connection, membership, size)
   sender = membership.map(member => Sender { topic: member.topic, id: member.id })
-  hub.offer_in_turn(
-    name,
-    message,
-    fallback,
-    Clock.monotonic() + wait,
-    sender,
-    connection.socket,
-  ) catch _ {
-    fail listener.EndReason.draining
-  }
+  Hub.offer(name, message, fallback, wait, sender, connection.socket)
 }
 
 fn send_outcome(edit connection: Connection, ticket: Ticket) {
   // A flush can wait for the client, and the offer's time has to run out even then.
   socket = connection.socket
-  outcome = ticket.outcome()
+  at_once = ticket.outcome()
+  outcome = at_once
     else tasks.all(() => connection.flush(), () => wait_for_outcome(ticket, socket)).1
     else fail listener.EndReason.draining
   match outcome {
@@ -281,6 +274,10 @@ fn send_outcome(edit connection: Connection, ticket: Ticket) {
     :sender_evicted => fail Dismissal.cannot_pay
     :sender_reset => fail listener.EndReason.aborted
   }
+
+  // The reply mustn't be kept back while a later command waits. A run of offers that are settled at
+  // once can share a write, since one that has to wait flushes.
+  if at_once is none or not connection.buffered().starts_with("offer ") { connection.flush() }
 }
 
 // Returns none at a shutdown. It doesn't use `Connection.wait_for`, which reports a client's close
@@ -288,7 +285,7 @@ fn send_outcome(edit connection: Connection, ticket: Ticket) {
 fn wait_for_outcome(ticket: Ticket, socket: net.ConnId) -> Outcome? {
   while ticket.outcome() is none and not listener.is_draining() {
     if Net.peek(socket) is :broken { fail listener.EndReason.aborted }
-    ticket.attend(shutdown_check_interval) catch _ { break }
+    ticket.attend(reset_check_interval) catch _ { break }
   }
 
   ticket.outcome()

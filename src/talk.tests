@@ -83,3 +83,15 @@ test "whatever a refuse offer is waiting behind, it's refused when its time is u
     wait(30s)
   })
 }
+
+test "whatever an offer is waiting behind, a reset ends its connection within half a second" {
+  terms = each("60000 refuse", "0 force")
+  behind_each_obstacle(0, () => {
+    sender = net.connect("127.0.0.1", 8090)
+    sender.add("subscribe sport 1 drop\noffer news 4 {terms}\nGONE\n")
+    wait(each(10ms, 200ms))
+    net.reset(sender)
+    wait(450ms)
+    expect send("monitor", "stats\n").contains(" readers=2\n")
+  })
+}

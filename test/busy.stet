@@ -3,14 +3,28 @@
 import tasks
 import ./harness { Client, connect, expect_line }
 
-// Each sender sends its command twice, with a one-byte message.
-data Crowd { readers: Int, allowance: Int, senders: Int, command: Text }
+// Each sender sends its command twice, with a one-byte message. Once the offer that's being checked
+// is settled, all but `patient` of them reset, to save time.
+data Crowd { readers: Int, allowance: Int, senders: Int, patient: Int, command: Text }
 
-const publishers = Crowd { readers: 700, allowance: 16, senders: 300, command: "publish t 1" }
-const forcers = Crowd { readers: 500, allowance: 1, senders: 500, command: "offer t 1 0 force" }
+const publishers = Crowd {
+  readers: 700,
+  allowance: 16,
+  senders: 300,
+  patient: 300,
+  command: "publish t 1",
+}
+
+const forcers = Crowd {
+  readers: 500,
+  allowance: 1,
+  senders: 500,
+  patient: 50,
+  command: "offer t 1 0 force",
+}
 
 // Returns whether the reader got the offered message, among all of the others.
-fn read_all(edit reader: Client, expected: Int) -> Bool {
+fn read_all(edit reader: Client, crowd: Crowd) -> Bool {
   var count = 0, has_offered = false
   loop {
     header = reader.read_line()
@@ -22,7 +36,10 @@ fn read_all(edit reader: Client, expected: Int) -> Bool {
     }
   }
 
-  if count != expected { panic("a reader got {count} of {expected} messages") }
+  if not (2 * crowd.patient <= count <= 2 * crowd.senders) {
+    panic("a reader got {count} messages")
+  }
+
   has_offered
 }
 
@@ -44,6 +61,8 @@ fn check<E>(crowd: Crowd, make_offer: fn() -> Bool fails E) {
   _ = tasks.sleep(500ms)
   has_gone_in = make_offer()
 
+  for sender in senders[crowd.patient..] { Net.reset_on_close(sender.connection.socket) }
+  senders.truncate(crowd.patient)
   for edit sender in senders {
     for _ in 0..2 {
       if not sender.read_line().starts_with("ok readers=") { panic("a message didn't go in") }
@@ -52,7 +71,7 @@ fn check<E>(crowd: Crowd, make_offer: fn() -> Bool fails E) {
 
   _ = senders[0].ask("publish t 3\nend\n")
   for edit reader in readers {
-    if read_all(edit reader, 2 * crowd.senders) != has_gone_in {
+    if read_all(edit reader, crowd) != has_gone_in {
       panic("the readers and the sender disagree about the offer")
     }
   }
