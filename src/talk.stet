@@ -33,6 +33,8 @@ pub fn options(max_clients: ClientCount) -> listener.Options {
     // close, that would get it reset. The listener cuts this short if it needs the place.
     close_wait: closing.patience,
     shutdown_timeout: 4s,
+    // Otherwise a new client of a busy broker can wait seconds for its first command to be read.
+    queues_new_callers: false,
     files_per_connection: 0,
     memory_per_connection: buffers,
     limits: tasks.Limits { cpu: :per_slice(10s), memory: (1 << 20) + 4 * buffers },

@@ -54,7 +54,7 @@ fn check<E>(crowd: Crowd, make_offer: fn() -> Bool fails E) {
     expect_line(reply, "ok reader={i + 1}")
   }
 
-  // A busy broker is slow to take new clients, so these have to be in before they start.
+  // These are all in before any starts, so that they line up together.
   var senders = List.filled_by(crowd.senders, _ => connect())
   for edit sender in senders { expect_line(sender.ask("next\n"), "error not-subscribed") }
   for edit sender in senders { sender.send_now("{crowd.command}\nx\n".repeat(2)) }
