@@ -858,6 +858,22 @@ test "only a reader can resize, and a bad resize closes the connection" {
   })
 }
 
+test "asking for far too many pages is refused, and costs a reader nothing" {
+  with_options([], () => {
+    subscribe("ann", "e 4 drop")
+    publish("e", ["x"])
+    for pages in ["16777217", "1000000000000000000000000000000"] {
+      expect send("ann", "resize {pages}\n") == "error allowance-too-large\n"
+    }
+
+    expect send("ann", "next\n") == delivery("x")
+    expect send("bob", "resize 16777217\n") == "error not-subscribed\n"
+    expect send("bob", "subscribe e 16777217 drop\n") == "error allowance-too-large\n"
+    expect send("bob", "subscribe e 1 drop\n") == "ok reader=2\n"
+    expect last_words("bob", "resize 0\n") == "bye bad-command\n"
+  })
+}
+
 test "a reader that shrinks below what it can pay gives up what it chose to" {
   with_small_pool(() => {
     policy = each("drop", "disconnect")
