@@ -874,6 +874,21 @@ test "asking for far too many pages is refused, and costs a reader nothing" {
   })
 }
 
+test "every excessive allowance that fits the line gets the same answers" {
+  with_small_pool(() => {
+    subscribe("ann", "e 1 drop")
+
+    // The longest fills the line, and the others lie around the limits of the machine's integers.
+    edges: List<Text> = ["9223372036854775807", "9223372036854775808", "18446744073709551617"]
+    for pages in List.filled_by(239, zeros => "7" + "0".repeat(zeros)) + edges {
+      expect send("ann", "resize {pages}\nsubscribe e {pages} drop\n")
+        == "error allowance-too-large\nerror already-subscribed\n"
+      expect send("bob", "resize {pages}\nsubscribe e {pages} drop\n")
+        == "error not-subscribed\nerror allowance-too-large\n"
+    }
+  })
+}
+
 test "a reader that shrinks below what it can pay gives up what it chose to" {
   with_small_pool(() => {
     policy = each("drop", "disconnect")
