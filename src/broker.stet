@@ -14,6 +14,9 @@ const spare_pages = max_message_pages
 
 pub type Pages = Int where 0 <= it <= max_pool_pages
 
+// An allowance that a client asks for, which may be more than any pool has.
+pub type Request = Int where it >= 1
+
 // Why a client can't have the allowance that it asked for.
 pub table Refusal     | code: Str {
   allowance_too_large | "allowance-too-large"
@@ -199,7 +202,7 @@ fn Broker.is_over_quota(self, origin: Origin, allowance: Allowance) -> Bool {
 }
 
 // Fails unless a client that holds `held` pages may have a larger allowance in their place.
-fn Broker.check_limits(self, origin: Origin, allowance: Allowance, held: Pages) fails Refusal {
+fn Broker.check_limits(self, origin: Origin, allowance: Request, held: Pages) fails Refusal {
   require held < allowance
 
   extra = allowance - held
@@ -212,7 +215,7 @@ pub fn Broker.subscribe(
   edit self,
   name: Str,
   origin: Origin,
-  allowance: Allowance,
+  allowance: Request,
   policy: Policy,
 ) -> ReaderId fails Refusal {
   claim match (old self).refusal(origin, allowance) {
@@ -249,8 +252,7 @@ pub fn Broker.subscribe(
 }
 
 // Returns false if the reader had already been disconnected.
-pub fn Broker.resize(edit self, name: Str, id: ReaderId, allowance: Allowance) -> Bool
-    fails Refusal {
+pub fn Broker.resize(edit self, name: Str, id: ReaderId, allowance: Request) -> Bool fails Refusal {
   spec before = (old self).readers_of(name)
   claim every reader in before {
     if reader.id == id {

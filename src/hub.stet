@@ -3,10 +3,10 @@
 import net
 import tasks
 import server/listener
-import ./broker { Broker, Receipt, Refusal, Report }
+import ./broker { Broker, Receipt, Refusal, Report, Request }
 import ./offers { Fallback, Offer, OfferId, Sender }
 import ./pages { Message, MessagePages, pages_for }
-import ./topic { Allowance, Delivery, Origin, Policy, Reader, ReaderId }
+import ./topic { Delivery, Origin, Policy, Reader, ReaderId }
 
 const published = tasks.Notify.new()
 const evicted = tasks.Notify.new()
@@ -106,7 +106,7 @@ fn SharedBroker.subscribe(
   edit self,
   name: Str,
   origin: Origin,
-  allowance: Allowance,
+  allowance: Request,
   policy: Policy,
 ) -> ReaderId fails Refusal {
   id = @broker.subscribe(name, origin, allowance, policy)
@@ -115,7 +115,7 @@ fn SharedBroker.subscribe(
 }
 
 // Returns false if the reader had already been disconnected.
-fn SharedBroker.resize(edit self, name: Str, id: ReaderId, allowance: Allowance) -> Bool
+fn SharedBroker.resize(edit self, name: Str, id: ReaderId, allowance: Request) -> Bool
     fails Refusal {
   reader_count = @broker.reader_count(name)
   was_there = @broker.resize(name, id, allowance)

@@ -99,7 +99,7 @@ fn Desk.free_member(self, from_newest: u8) -> Int? {
   if @waiting.any(offered => offered.sender == at) { none } else { at }
 }
 
-fn refusal_of_resize(name: Str, id: ReaderId, allowance: Allowance) -> Refusal? {
+fn refusal_of_resize(name: Str, id: ReaderId, allowance: Request) -> Refusal? {
   was_there = Hub.resize(name, id, allowance) catch refusal { return refusal }
   expect was_there
   none

@@ -1,9 +1,9 @@
 // Reads the lines that clients send, and writes the replies. README.md describes the protocol.
 import ./billing { parts_per_page }
-import ./broker { Charge, Report }
+import ./broker { Charge, Report, Request }
 import ./offers { Fallback }
 import ./pages { page_size }
-import ./topic { Allowance, Delivery, Policy }
+import ./topic { Delivery, Policy }
 
 pub const max_line_size = 256
 const max_topic_size = 128
@@ -15,8 +15,8 @@ pub type TopicName = Text
   where 1 <= it.size <= max_topic_size and it.bytes.all(byte => byte is '!'..='~')
 
 pub type Command =
-  | subscribe(topic: TopicName, allowance: Allowance, policy: Policy)
-  | resize(allowance: Allowance)
+  | subscribe(topic: TopicName, allowance: Request, policy: Policy)
+  | resize(allowance: Request)
   | publish(topic: TopicName, size: Size)
   | offer(topic: TopicName, size: Size, wait: Duration, fallback: Fallback)
   | next(wait: Duration)
@@ -42,7 +42,8 @@ pub fn parse_command(line: [u8]) -> Command? {
   }
 }
 
-fn parse_allowance(word: Str) -> Allowance? { Allowance.of(try word.parse_digits(10)) }
+// A number that's too large to hold is read as another that's too large to grant.
+fn parse_allowance(word: Str) -> Request? { Request.of(try word.parse_size_clamped()) }
 
 fn parse_wait(word: Str) -> Duration? { Duration.from_ms(try WaitMs.of(try word.parse_digits(10))) }
 

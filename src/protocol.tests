@@ -5,6 +5,7 @@ expect in_pages(1) == "1/720720"
 
 expect parse_command("subscribe a/b.c 3 disconnect") == :subscribe("a/b.c", 3, :disconnect)
 expect parse_command("resize 16777216") == :resize(1 << 24)
+expect parse_command("resize 16777217") == :resize((1 << 24) + 1)
 expect parse_command("offer news 5 60000 force") == :offer("news", 5, 60s, :force)
 
 test "a line with a missing or bad part isn't a command" {
@@ -13,11 +14,11 @@ test "a line with a missing or bad part isn't a command" {
     "subscribe news 3",
     "subscribe news 0 drop",
     "subscribe news -1 drop",
-    "subscribe news 99999999999999999999 drop",
     "subscribe news 3 wait",
     "subscribe n\x1bws 3 drop",
     "resize +1",
-    "resize 16777217",
+    "resize 000",
+    "resize 99999999999999999999x",
     "publish news",
     "publish news -1",
     "offer news 1 0",

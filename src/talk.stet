@@ -4,12 +4,13 @@ import net
 import sockets { Sockets }
 import tasks
 import server/listener { Connection }
+import ./broker { Request }
 import ./closing { Progress }
 import ./hub { Hub, Outcome, Ticket }
 import ./offers { Fallback, Sender }
 import ./pages { Message, max_message_size }
 import ./protocol
-import ./topic { Allowance, Origin, Policy, ReaderId }
+import ./topic { Origin, Policy, ReaderId }
 
 const request_timeout = 60s
 const shutdown_check_interval = 500ms
@@ -184,7 +185,7 @@ fn subscribe(
   edit membership: Membership?,
   name: Str,
   origin: Origin,
-  allowance: Allowance,
+  allowance: Request,
   policy: Policy,
 ) -> Text {
   if membership is not none { return "error already-subscribed\n" }
@@ -196,7 +197,7 @@ fn subscribe(
   "ok reader={id}\n"
 }
 
-fn resize(membership: Membership?, allowance: Allowance) -> Text {
+fn resize(membership: Membership?, allowance: Request) -> Text {
   some(member) = membership else return "error not-subscribed\n"
   was_there = Hub.resize(member.topic, member.id, allowance) catch refusal {
     return "error {refusal.code}\n"
