@@ -1,11 +1,11 @@
 # Notes
 
 ## Open questions about the spec
-- **What should a `resize` to less than my backlog do?** The ticket gives no refusal for it, so it's
-  granted, and if I then can't pay, I lose what I chose to. But where my messages all went in with
-  `short=0`, that would break rule 9, which the ticket doesn't lift. So there it's refused, with a new
-  code, `backlog-too-large`. Should rule 9 give way to my own `resize`? Or should every such `resize`
-  be refused, so that none can cost anyone a message?
+- **Should a `resize` be able to let a waiting `force` offer in?** If I shrink to less than the offered
+  message, I can't make room for it, so it stops waiting for me (rule 11) and overruns me. Growing can
+  likewise let one in that overruns a lagging reader. The ticket says just which resizes to refuse,
+  and these aren't among them. So they're granted, and the loss is the forced message's, which would
+  have gone in when its time was up. Should rule 16 have such an offer wait out its time?
 
 ## Rules that must always hold
 1. The charges add up exactly to the pages in use.
@@ -34,6 +34,7 @@
     of them.
 15. Whatever is ahead of my `refuse` offer, it doesn't go in once its time is up, and I'm told so
     promptly.
+16. A `resize` never costs me or anyone else a message or a connection.
 
 ## Other rules
 - A client is one connection, reads one topic and doesn't sign in. So anyone who can connect may
@@ -90,9 +91,7 @@
 - A reader keeps its id, topic and policy, its count of lost messages, and whether it's lagging.
 - The limits on an allowance are those of `subscribe`, with the new one counted in place of the old.
   Asking for the allowance that I have, or for less that still covers my backlog, always succeeds.
-- If my backlog fits my allowance and all of it went in with `short=0`, I can't resize to less than
-  that backlog, even if sharing would cover it for now (rule 9). I can once I've read enough.
-- Any other backlog is billed against the new allowance at once. If I can't pay, I lose my oldest
-  messages, or get `ok` and then `bye cannot-pay`. That raises the others' shares, as a read would.
+- I can't resize to less than both my present allowance and my backlog, however its messages went in
+  and whoever shares them. I can once I've read enough.
 - Waiting offers are judged by the new allowance at once. So a larger one can let an offer in, and a
   smaller one can leave me unable to make room for it.
