@@ -105,12 +105,10 @@ spec fn Broker.refusal(self, origin: Origin, allowance: Int) -> Refusal? {
 }
 
 // The same for a resize, with the new allowance counted in place of the old one. A reader can
-// always keep its allowance, and can shrink unless that would put a promised backlog at risk.
-spec fn Broker.resize_refusal(self, name: Str, reader: Reader, allowance: Int) -> Refusal? {
-  if allowance <= reader.allowance {
-    is_at_risk = allowance < reader.backlog and @has_promised(name, reader)
-    return if is_at_risk { :backlog_too_large } else { none }
-  }
+// always keep its allowance, and can shrink as far as its backlog.
+spec fn Broker.resize_refusal(self, reader: Reader, allowance: Int) -> Refusal? {
+  if allowance < reader.allowance and allowance < reader.backlog { return :backlog_too_large }
+  if allowance <= reader.allowance { return none }
 
   quota = max(@pool_pages / 2, @max_allowance)
   if allowance > @max_allowance { return :allowance_too_large }
@@ -121,13 +119,6 @@ spec fn Broker.resize_refusal(self, name: Str, reader: Reader, allowance: Int) -
 
   if @granted() - reader.allowance + allowance > @pool_pages { return :pool_exhausted }
   none
-}
-
-spec fn Broker.promised_on(self, name: Str) -> Int { @topics.get(name)?.promised_pages else 0 }
-
-// Whether all of the reader's backlog went in with nobody short, and it could pay for that alone.
-spec fn Broker.has_promised(self, name: Str, reader: Reader) -> Bool {
-  reader.backlog <= @promised_on(name) and reader.backlog <= reader.allowance
 }
 
 spec fn Broker.has_limits_of(self, other: Broker) -> Bool {
@@ -256,7 +247,7 @@ pub fn Broker.resize(edit self, name: Str, id: ReaderId, allowance: Request) -> 
   spec before = (old self).readers_of(name)
   claim every reader in before {
     if reader.id == id {
-      match (old self).resize_refusal(name, reader, allowance) {
+      match (old self).resize_refusal(reader, allowance) {
         none => succeeds and result
         some(:allowance_too_large) => fails :allowance_too_large
         some(:address_over_quota) => fails :address_over_quota
@@ -268,24 +259,29 @@ pub fn Broker.resize(edit self, name: Str, id: ReaderId, allowance: Request) -> 
 
   claim if not has_id(before, id) { succeeds and not result and identical(self, old self) }
   claim if fails { identical(self, old self) }
-  claim if succeeds and result {
-    @has_settled(name, after_resize((old self).inboxes_on(name), id, allowance), old self)
+
+  // Nobody loses a message or a connection, and nothing changes but the one allowance.
+  claim if succeeds {
+    @inboxes_on(name) == after_resize((old self).inboxes_on(name), id, allowance)
   }
 
-  // Pages that are handed back are in the pool at once, and a backlog that still fits is kept.
+  claim every other: Text {
+    other == name or @inboxes_on(other) == (old self).inboxes_on(other)
+  }
+
+  // Pages that are handed back are in the pool at once.
   claim every reader in before {
     if succeeds and reader.id == id {
-      @granted() <= (old self).granted() - reader.allowance + allowance
-        and is_treated_fairly(Reader { ..reader, allowance }, @readers_of(name))
+      @granted() == (old self).granted() - reader.allowance + allowance
+        and @readers_of(name).has(Reader { ..reader, allowance })
     }
   }
 
-  // No resize, its own or another's, costs a reader a promised backlog or leaves that at risk.
+  // A reader that could pay for its backlog alone still can, so nobody's later read can harm it.
   claim every reader in before {
-    if (old self).has_promised(name, reader) {
-      any kept in @readers_of(name) {
-        kept == Reader { ..reader, allowance: kept.allowance } and @has_promised(name, kept)
-      }
+    any kept in @readers_of(name) {
+      kept == Reader { ..reader, allowance: kept.allowance }
+        and (reader.backlog > reader.allowance or kept.backlog <= kept.allowance)
     }
   }
 
@@ -293,15 +289,13 @@ pub fn Broker.resize(edit self, name: Str, id: ReaderId, allowance: Request) -> 
   claim @has_limits_of(old self) and @last_id == old @last_id
   claim terminates
 
-  proof fairness.empty_topic_is_settled()
   reader = @reader(name, id) else return false
   if allowance > reader.allowance { @check_limits(reader.origin, allowance, reader.allowance) }
-  edit entry = @topics.get(name) else panic("the reader is on this topic")
 
   // Sharing doesn't count here, since it ends whenever the others read or leave.
-  if allowance < reader.backlog and entry.has_promised(reader) { fail Refusal.backlog_too_large }
-  entry.resize(edit @pool, id, allowance)
-  if entry.readers.is_empty() { _ = @topics.swap_remove(name) }
+  if allowance < min(reader.allowance, reader.backlog) { fail Refusal.backlog_too_large }
+  edit entry = @topics.get(name) else panic("the reader is on this topic")
+  entry.resize(id, allowance)
   true
 }
 
@@ -372,13 +366,6 @@ pub fn Broker.admit(edit self, name: Str, message: Message) -> Receipt {
     if grown <= reader.allowance { @readers_of(name).has(Reader { ..reader, backlog: grown }) }
   }
 
-  // If nobody was short, a backlog that was promised, as an empty one is, still is.
-  claim every reader in before {
-    if result.short == 0 and (old self).has_promised(name, reader) {
-      @has_promised(name, Reader { ..reader, backlog: reader.backlog + pages_in(message) })
-    }
-  }
-
   claim every other: Text {
     other == name or @readers_of(other) == (old self).readers_of(other)
   }
@@ -392,10 +379,8 @@ pub fn Broker.admit(edit self, name: Str, message: Message) -> Receipt {
     if short == 0 { total_pages(inbox.messages) <= inbox.allowance }
   }
 
-  promised = (@topics.get(name)?.promised_pages else 0) + pages_for(message)
   if edit @topics.get(name) is some(entry) { entry.mark_lagging(pages_for(message)) }
   readers = @publish(name, message)
-  if short == 0 { @promise(name, promised) }
   prove is_settled(wanted, @inboxes_on(name))
   prove every reader in before {
     if short == 0 {
@@ -405,23 +390,6 @@ pub fn Broker.admit(edit self, name: Str, message: Message) -> Receipt {
   }
 
   Receipt { readers, short }
-}
-
-// Records that the topic's newest pages went in with nobody short, and changes nothing else.
-fn Broker.promise(edit self, name: Str, pages: Size) {
-  claim every reader in @readers_of(name) {
-    (reader.backlog <= @promised_on(name)) == (reader.backlog <= pages)
-  }
-
-  claim every other: Text {
-    @readers_of(other) == (old self).readers_of(other)
-      and @inboxes_on(other) == (old self).inboxes_on(other)
-  }
-
-  claim @has_limits_of(old self) and @last_id == old @last_id
-  claim terminates
-
-  if edit @topics.get(name) is some(entry) { entry.promise(min(pages, entry.used_pages())) }
 }
 
 // Returns none if the reader has been disconnected.

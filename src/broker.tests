@@ -161,21 +161,20 @@ test "no run of resizes costs anyone a message, if all of them went in with nobo
   }
 }
 
-test "a backlog is only promised while all of it went in with nobody short" {
-  var broker = Broker(8, 4)
-  ids = [0, 1].map(_ => broker.subscribe("news", :this_machine, 4, :drop))
-  _ = broker.publish("news", ['p'])
-  for _ in 0..3 { _ = broker.admit("news", ['o']) }
-  _ = broker.next("news", ids[0])
-  expect broker.resize("news", ids[0], 2) fails :backlog_too_large
-  expect broker.resize("news", ids[1], 2)
+// The readers here come to rely on sharing, and some lose messages.
+test "no resize changes any backlog, or disconnects anyone" {
+  var rng = random.new(u64(each(0..100)))
+  var broker = Broker(small_pool, model_max_allowance), model = Model { pool: small_pool }
+  for _ in 0..200 {
+    step = crowded_step(edit rng)
+    before = holdings(broker)
+    take_step(edit broker, edit model, step)
+    if step is :resize(_, _) { expect holdings(broker) == before }
+  }
+}
 
-  // That one now relies on sharing, and may still keep its allowance or change it.
-  expect broker.reader("news", ids[1])?.backlog == 3
-  expect broker.resize("news", ids[1], each(1, 2, 3))
-
-  _ = broker.publish("news", ['p'])
-  expect broker.resize("news", ids[0], 2)
+fn holdings(broker: Broker) -> List<(ReaderId, Int, Int)> {
+  broker.report().accounts.map(each => (each.reader.id, Int(each.reader.backlog), each.reader.lost))
 }
 
 test "a resize counts against its address in place of the old allowance" {
@@ -193,11 +192,10 @@ test "a resize counts against its address in place of the old allowance" {
   expect broker.resize("news", first, 5)
 }
 
-test "a topic is forgotten when a resize leaves its last reader unable to pay" {
+test "a reader that has been disconnected can't resize" {
   var broker = Broker(4, 2)
-  id = broker.subscribe("news", :this_machine, 2, :disconnect)
+  id = broker.subscribe("news", :this_machine, 1, :disconnect)
   for number in 1..=2 { _ = broker.publish("news", [u8(number)]) }
-  expect broker.resize("news", id, 1)
   expect broker.topics.is_empty() and broker.report().used_pages == 0
   expect not broker.resize("news", id, 2)
 }

@@ -117,9 +117,7 @@ fn SharedBroker.subscribe(
 // Returns false if the reader had already been disconnected.
 fn SharedBroker.resize(edit self, name: Str, id: ReaderId, allowance: Request) -> Bool
     fails Refusal {
-  reader_count = @broker.reader_count(name)
   was_there = @broker.resize(name, id, allowance)
-  @handle_evictions(name, reader_count)
   @settle_offers(name)
   was_there
 }

@@ -889,34 +889,31 @@ test "every excessive allowance that fits the line gets the same answers" {
   })
 }
 
-test "a reader that shrinks below what it can pay gives up what it chose to" {
+test "a reader can't shrink below its backlog, however its messages went in" {
   with_small_pool(() => {
-    policy = each("drop", "disconnect")
-    subscribe("ann", "news 3 {policy}")
-    publish("news", ["1", "2", "3"])
-    expect send("ann", "resize 1\nnext\n")
-      == "ok allowance=1\n"
-        + if policy == "drop" { "message 1 lost=2\n3\n" } else { "bye cannot-pay\n" }
-    expect stats().contains(" granted={Int(policy == "drop")} used=0 ")
+    subscribe("ann", "news 3 {each("drop", "disconnect")}")
+    subscribe("bob", "news 1 drop")
+    command = each("publish news 1", "offer news 1 0 force")
+    for text in ["1", "2", "3"] { expect send("pam", "{command}\n{text}\n").starts_with("ok ") }
+    for pages in [1, 2] { expect_refusal("ann", pages, "backlog-too-large") }
+    expect send("ann", "next\n".repeat(3)) == delivery("1") + delivery("2") + delivery("3")
   })
 }
 
-test "a shrink can bring down a reader that relied on sharing, but not one that could pay alone" {
-  with_server(() => {
-    subscribe("rich", "news 6 disconnect")
-    subscribe("poor", "news 2 disconnect")
-    subscribe("ann", "news 6 drop")
-    messages: List<Str> = ["1", "2", "3", "4", "5", "6"]
-    publish("news", messages)
-    expect_resize("ann", 2)  // That still covers its share.
-    expect stats().count(" backlog=6 charge=2\n") == 3
+test "a reader that relies on sharing can keep its allowance or grow, but can't shrink" {
+  with_options([], () => {
+    subscribe("rich", "b 4 drop")
+    subscribe("poor", "b 2 disconnect")
+    publish("b", ["1", "2", "3", "4"])
+    for pages in [1, 3] { expect_refusal("rich", pages, "backlog-too-large") }
+    expect_refusal("poor", 1, "backlog-too-large")
+    for pages in [2, 3] { expect_resize("poor", pages) }
+    expect_refusal("poor", 2, "backlog-too-large")
+    expect stats().count(" backlog=4 charge=2\n") == 2
 
-    if each(true, false) { expect offer("poor", "news", "x", "60000 force") == "" }
-    expect_resize("ann", 1)
-    expect last_words("poor", "") == "bye cannot-pay\n"
-    expect send("ann", "next\n") == "message 1 lost=4\n5\n"
-    expect send("rich", "next\n".repeat(7))
-      == messages.map(text => delivery(text)).join("") + "none lost=0\n"
+    expect send("rich", "next\n") == delivery("1")
+    expect_resize("rich", 3)
+    expect stats().ends_with(" policy=disconnect allowance=3 backlog=4 charge=5/2\n")
   })
 }
 

@@ -31,12 +31,7 @@ pub data Member {
 }
 
 // A member's id is its position plus one.
-pub data Model {
-  pool: Pages,
-  sent: List<Sent> = [],
-  members: List<Member> = [],
-  had_room: Set<Int> = Set(),  // the positions in `sent` of the offers that went in with `short=0`
-}
+pub data Model { pool: Pages, sent: List<Sent> = [], members: List<Member> = [] }
 
 fn Model.holders(self, message: Int) -> Int { @members.count(member => member.unread.has(message)) }
 
@@ -104,7 +99,6 @@ pub fn Model.publish(edit self, name: Name, sent: Sent) -> Size {
 pub fn Model.admit(edit self, name: Name, sent: Sent) -> Receipt {
   short = @short_readers(name, sent)
   for at in short { @members[at].is_lagging = true }
-  if short.is_empty() { @had_room.add(@sent.size) }
   Receipt { readers: @publish(name, sent), short: short.size }
 }
 
@@ -123,9 +117,7 @@ pub fn Model.resize(edit self, at: Int, allowance: Int, max_allowance: Int) -> R
   member = @members[at]
   if allowance > max_allowance { return :allowance_too_large }
   if @granted() - member.allowance + allowance > @pool { return :pool_exhausted }
-  if allowance < @backlog(member) <= member.allowance and member.unread.all(n => @had_room.has(n)) {
-    return :backlog_too_large
-  }
+  if allowance < member.allowance and allowance < @backlog(member) { return :backlog_too_large }
 
   @members[at].allowance = allowance
   @settle()

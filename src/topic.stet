@@ -37,13 +37,7 @@ pub fn Reader.is_short(self, pages: MessagePages) -> Bool { @backlog + pages > @
 pub data Delivery { message: List<u8>?, lost: Int }
 
 // The readers are kept in order of their backlogs, as billing needs them.
-pub type Topic {
-  pub readonly readers: List<Reader> = [],
-  log: Log = Log(),
-
-  // How many of the newest pages all went in with nobody short. Some may have been freed since.
-  pub readonly promised_pages: Backlog = 0,
-}
+pub type Topic { pub readonly readers: List<Reader> = [], log: Log = Log() }
   claim is_ascending(backlogs(@readers))
   // The topic holds the pages that someone has yet to read, and no others.
   claim @log.size() == longest_backlog(@readers)
@@ -86,6 +80,10 @@ pub spec fn is_treated_fairly(before: Reader, readers: [Reader]) -> Bool {
     :drop => any reader in readers { reader.id == before.id and reader.policy is :drop }
     :disconnect => true
   }
+}
+
+pub spec fn with_allowance(readers: [Reader], id: ReaderId, allowance: Allowance) -> [Reader] {
+  readers.map(reader => if reader.id == id { Reader { ..reader, allowance } } else { reader })
 }
 
 pub spec fn Reader.inbox(self, messages: [List<u8>]) -> Inbox {
@@ -188,30 +186,25 @@ pub fn Topic.leave(edit self, edit pool: Pool, id: ReaderId) {
   settle(edit @readers, edit @log, edit pool)
 }
 
-// A smaller allowance may leave the reader unable to pay.
-pub fn Topic.resize(edit self, edit pool: Pool, id: ReaderId, allowance: Allowance) {
-  spec resized = (old @readers).map(reader => if reader.id == id {
-    Reader { ..reader, allowance }
-  } else {
-    reader
-  })
+// No share changes, and the reader can still pay its own, so there's nothing to settle.
+pub fn Topic.resize(edit self, id: ReaderId, allowance: Allowance) {
+  proved require every reader in @readers {
+    if reader.id == id { allowance >= min(reader.allowance, reader.backlog) }
+  }
 
-  claim is_settled(after_resize((old self).inboxes(), id, allowance), @inboxes())
-  claim every reader in resized { is_treated_fairly(reader, @readers) }
-  claim every reader in @readers { has_id(old @readers, reader.id) }
+  claim @readers == with_allowance(old @readers, id, allowance)
+  claim @inboxes() == after_resize((old self).inboxes(), id, allowance)
   claim every reader in old @readers {
     if reader.id == id {
-      total_allowance(@readers) <= total_allowance(old @readers) - reader.allowance + allowance
+      total_allowance(@readers) == total_allowance(old @readers) - reader.allowance + allowance
     }
   }
 
-  claim pool.size() + @used_pages() == (old pool).size() + (old self).used_pages()
+  claim @used_pages() == (old self).used_pages()
 
   for edit reader in @readers {
     if reader.id == id { reader.allowance = allowance }
   }
-
-  settle(edit @readers, edit @log, edit pool)
 }
 
 pub fn Topic.publish(edit self, edit pool: Pool, message: Message) {
@@ -233,23 +226,9 @@ pub fn Topic.publish(edit self, edit pool: Pool, message: Message) {
   }
 
   @log.append(edit pool, message)
-  @promised_pages = 0
   for edit reader in @readers { reader.backlog += pages_for(message) }
   prove inboxes_of(@readers, @log.messages) == after_publish((old self).inboxes(), message)
   settle(edit @readers, edit @log, edit pool)
-}
-
-// Records that this many of the newest pages went in with nobody short.
-pub fn Topic.promise(edit self, pages: Backlog) {
-  claim @promised_pages == pages and @readers == old @readers
-  claim @inboxes() == (old self).inboxes() and @used_pages() == (old self).used_pages()
-
-  @promised_pages = pages
-}
-
-// Whether the reader has been promised that it won't lose any of its backlog, which is rule 9.
-pub fn Topic.has_promised(self, reader: Reader) -> Bool {
-  reader.backlog <= @promised_pages and reader.backlog <= reader.allowance
 }
 
 // Marks each reader that's short of room for a message.

@@ -64,12 +64,14 @@ fn main() {
   expect_stats(edit author, 8000, 499 * 16, 500)
   expect_message(edit readers[2], 502, 502)
 
-  // One takes the largest allowance, and another the smallest, which pays for 31 shared messages.
+  // One takes the largest allowance. Only the one that has read it all can have the smallest.
   expect_line(readers[2].ask("resize 4097\n"), "error allowance-too-large")
+  expect_line(readers[2].ask("resize {"9".repeat(249)}\n"), "error allowance-too-large")
   expect_line(readers[2].ask("resize 4096\n"), "ok allowance=4096")
-  expect_line(readers[4].ask("resize 1\n"), "ok allowance=1")
+  expect_line(readers[4].ask("resize 1\n"), "error backlog-too-large")
+  expect_line(readers[0].ask("resize 1\n"), "ok allowance=1")
   expect_stats(edit author, 498 * 16 + 4096 + 1, 498 * 16, 500)
-  expect_message(edit readers[4], 970, 970)
+  expect_message(edit readers[4], 503, 503)
 
   harness.stop(server)
 }
