@@ -292,3 +292,43 @@ test "a stream of offers doesn't keep a publish waiting" {
   // One offer had gone in before the publish came, and two were in the queue.
   expect seen.find('p') == 3
 }
+
+test "a stream of publishes doesn't keep a larger forced message waiting" {
+  sim.set_max_delay(0ms)
+  id = Hub.subscribe("news", :this_machine, 2, :disconnect)
+  (seen, _, _) = tasks.all(
+    () => read_many(id, 20 + 4097),
+    () => for _ in 0..20 {
+      _ = tasks.sleep(1ms)
+      _ = publish_in_turn("news", ['p'])
+    },
+    () => {
+      _ = tasks.sleep(5ms)
+      ticket = Hub.offer("news", List.filled(4097, u8('f')), :force, 0s, none, none)
+      while ticket.outcome() is none { ticket.attend(1s) }
+    },
+  )
+
+  // Two publishes had gone in before it came, and one was waiting.
+  expect seen.find('f') == 3
+}
+
+test "a forced message and the publish behind it go in as soon as the reader has been answered" {
+  sim.set_max_delay(0ms)
+  id = Hub.subscribe("news", :this_machine, 2, :drop)
+  for byte in 1..=2 { _ = Hub.publish("news", [u8(byte)]) }
+  Hub.ask(id)
+  started = Clock.monotonic()
+  ticket = Hub.offer("news", List.filled(4097, u8(3)), :force, 0s, none, none)
+  _ = tasks.all(
+    () => {
+      _ = tasks.sleep(10ms)
+      Hub.next("news", id)
+    },
+    () => tasks.limit_waits(1m, () => publish_in_turn("news", [4])),
+    () => while ticket.outcome() is none { ticket.attend(1m) },
+  )
+
+  expect Clock.monotonic() - started < 20ms
+  expect Hub.next("news", id) == Delivery { message: [4], lost: 2 }
+}
