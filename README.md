@@ -16,7 +16,7 @@ no sign-in.
 |-|-|-|
 | `--pages N` | 16384 (64 MiB) | The size of the pool, which is allocated at the start |
 | `--max-allowance N` | a quarter of the pool | The most pages that one reader may ask for |
-| `--max-clients N` | 1024 | The most connections at once, up to 4096 |
+| `--max-clients N` | 1024 | The most connections at once, up to 4096, counting any that have ended with replies undelivered |
 
 In bash, this has two readers share two messages, with an allowance of one page each. When the first
 reads one, the second would owe a page and a half, so it loses its oldest.
@@ -58,11 +58,17 @@ the broker to answer them, if it would otherwise take that reader past its allow
 for a client to send or read.
 
 A topic is 1 to 128 visible ASCII characters. A message is up to 65536 bytes, and takes whole pages,
-at least one.
+at least one. PAGES is any positive whole number that fits the line.
 
 `error CODE` refuses one command: `already-subscribed`, `not-subscribed`, `allowance-too-large`,
 `pool-exhausted`, `address-over-quota`, `backlog-too-large` or `no-room`. `bye CODE` ends the
 connection: `cannot-pay`, `bad-command`, `too-long`, `idle`, `server-full` or `shutting-down`.
+
+However a connection ends, a reader's allowance goes back at once, but the connection counts against
+`--max-clients` until the client's system has accepted its last replies. If the client takes none for
+a minute, a reset discards them. TCP only shows that in steps, which can be 64 KiB or more. A reader
+that's disconnected for not paying gets every message that its `next`s took and then its `bye`,
+whatever it sends meanwhile.
 
 Charges are counted in 720720ths of a page, which divide exactly among up to 16 readers of a topic.
 Among more, `stats` rounds each share up or down to one of those, and the total is still exact.
@@ -71,12 +77,13 @@ Whether a reader can pay is always decided by its exact share.
 ### Offers
 A reader is *short* if its whole backlog plus the offered message, with no sharing counted, exceeds
 its allowance. An offer goes in as soon as no reader of its topic is short, and after the topic's
-earlier offers. Until then it holds up its own connection's later commands and the topic's later
-offers. K is the number of readers that were short when it went in or was refused.
+earlier offers and publishes. Until then it holds up its own connection's later commands and the
+topic's later offers. K is the number of readers that were short when it went in or was refused, so
+it may be 0 for one that ran out of time behind others.
 
 | | `refuse` | `force` |
 |-|-|-|
-| When its time runs out, whatever is ahead of it | It's refused | It goes in as a `publish` would |
+| When its time runs out, whatever is ahead of it | It's refused, and never goes in late | It goes in as a `publish` would, so it may wait for the broker to answer readers that have asked |
 | If a short reader is lagging | It waits for that reader | It waits only for the others |
 | If a short reader can't make room, because the message exceeds its allowance or it sent the offer | It's refused at once | It waits only for the others |
 
@@ -84,7 +91,8 @@ A reader that's short when a forced message goes in is *lagging*, until a `next`
 finds its backlog empty.
 
 A sender may close its sending side and still get its replies. A waiting offer is withdrawn by a
-shutdown, by its sender's being disconnected for not paying, or by a reset of its connection.
+shutdown, by its sender's being disconnected for not paying, or within half a second by a reset of
+its connection, whatever it's waiting behind.
 
 ### Resizing
 `resize` doesn't wait. Only the extra pages have to be available, and pages that are handed back can
@@ -95,12 +103,21 @@ is the first of these that applies:
 |-|-|
 | `not-subscribed` | The connection isn't a reader |
 | `allowance-too-large`, `address-over-quota`, `pool-exhausted` | As for `subscribe`, with the new allowance counted in place of the old |
-| `backlog-too-large` | The reader's backlog fits the old allowance but not the new one, and all of it was offered and went in with `short=0`. Those messages are promised to it, so it has to read some first |
+| `backlog-too-large` | PAGES is less than both the reader's present allowance and its backlog, even if sharing would cover it for now. It has to read some first |
 
-Any other backlog is billed against the new allowance at once. **A reader that shrinks below what it
-can pay loses its oldest messages, or gets `ok` and then `bye cannot-pay`,** as it chose. Shrinking to
-no less than its backlog costs it nothing. Growing doesn't bring back lost messages, which the next
-`next` still reports. Waiting offers are judged by the new allowance at once.
+So a `resize` never costs anyone a message or a connection. Growing doesn't bring back lost messages,
+which the next `next` still reports. Waiting offers are judged by the new allowance at once, so a
+`force` offer that no longer has anyone to wait for goes in, and may overrun a reader.
+
+### Warnings
+- A publisher that closes without reading its replies can lose messages: only `ok` says that one went
+  in, so close only the sending side, and read to the end.
+- Asking ahead doesn't protect a reader from a burst that fills its socket.
+- Any reader can stop a topic's `refuse` offers, and `force` is the remedy.
+- A reader can't read while its own offer waits, so it should offer on another connection.
+- A reader that closes behind its own waiting offer, or behind very many commands, keeps its allowance
+  until the broker sees the close.
+- Silent readers can take every connection.
 
 ## Memory outside the pool
 Keeping track of the pages takes about 8% more than the pool's size, and there are 16 spare pages,
@@ -115,7 +132,9 @@ been measured is 277 MiB, with 1000 readers blocked on `stats` replies that they
 
 The operating system holds up to 384 KiB more for each socket, and usually 256 KiB when it's blocked.
 The check at the start doesn't count that, but a container's limit does. The broker keeps those
-buffers small, so a connection carries at most about 128 KiB in each round trip.
+buffers small, so a connection carries at most about 128 KiB in each round trip. No more than
+`--max-clients` sockets hold replies, whether their connections are open or have ended. A few dozen
+more may be open while they're turned away or closed.
 
 ## What's proved, and what's tested
 These are proved of the broker's state, for any run of subscribes, resizes, publishes, offers that go
@@ -142,12 +161,11 @@ in, reads and departures:
 - A subscribe is accepted, on the terms that it asked for and with an id that's never been used,
   unless the allowance is too large, its address is over its quota or the pool is exhausted.
 - A resize is refused only for those three reasons, with the new allowance counted in place of the
-  old, or to protect a promised backlog. One that's refused changes nothing.
-- A resize that's accepted sets that reader's allowance and nobody else's. Pages that it hands back
-  can be granted at once, and only those who then can't pay lose anything.
-- No resize, the reader's own or another's, takes any of a *promised* backlog or leaves it over its
-  allowance. That's a backlog that fits its allowance, and all of which went in with `short=0`.
-  Keeping track of which backlogs those are is only tested.
+  old, or because it's to less than both the reader's allowance and its backlog. That one is always
+  refused, and a refusal changes nothing.
+- A resize that's accepted sets that reader's allowance and nobody else's, and pages that it hands
+  back can be granted at once. Every reader stays, with just the messages that it had, and a backlog
+  that fitted its allowance still does.
 - Every operation ends, however many losses it sets off.
 - A reply to `next` is at most 256 bytes more than its message, and one to `stats` is at most 256
   bytes times its number of lines, given names of up to 128 bytes.
@@ -159,26 +177,29 @@ reaches its client: a message counts as read once `next` takes it, even if the c
 These are proved of the function that decides what to do next with a topic's waiting offers, in
 offers.stet:
 - It lets an offer in only if it's first and has no reader to wait for, or if it's a `force` offer
-  that's out of time. A `refuse` offer is never let in while a reader is short, or out of turn.
-- It refuses only a `refuse` offer that can't go in, and only if it's out of time or a short reader
-  can't make room for it.
-- It leaves them all waiting only if there's none to let in or refuse by those two rules.
+  that's out of time, and never one that it's told is behind a publish. A `refuse` offer is never let
+  in while a reader is short, or out of turn.
+- A `refuse` offer that's past its time is refused before any offer is let in, whatever is ahead of it.
+- It refuses no other offer but a `refuse` offer that can't go in, and then only if its time is just
+  up or a short reader can't make room for it.
+- It leaves them all waiting only if there's none to let in or refuse by those rules.
 
 The proofs rely on the claims of Stet's own libraries. These are only tested:
 - **The queues of offers.** hub.stet has to ask for that decision after every change and when an
   offer's time runs out, and carry it out once. src/hub.tests compares that with a plain model, along
-  with withdrawals, who is lagging, a refusal's `short=K`, and that a waiting offer changes nothing.
-- **Which backlogs are promised.** Reads, subscribes and departures leave a promise standing. A
-  `publish` ends it, and so does a forced message that any reader is short for. src/broker.tests
-  compares that with a plain model, and checks that no run of resizes costs a reader a message if all
-  of them went in with `short=0`.
+  with withdrawals, which offers are behind a publish, who is lagging, a refusal's `short=K`, and that
+  a waiting offer changes nothing.
+- **Offers to a busy topic.** src/talk.tests checks that a refusal comes on time and that a reset
+  withdraws an offer, behind each kind of wait. test/busy.stet does so with a thousand real clients.
 - **The connections.** Reading commands, passing them to the broker, the text of replies, waiting,
   waking an evicted reader, timeouts, slow readers, shutdown and clients that act at once are tested
-  on a simulated network. Telling a local address from a remote one has unit tests.
+  on a simulated network. So is each way for a connection to end, with its last replies delivered or
+  discarded, and test/evictions.stet checks an evicted reader's on real sockets. Telling a local
+  address from a remote one has unit tests.
 - **Memory outside the pool.** test/memory.stet checks the built broker against the bounds above,
   with the pool full and every reader blocked, and with the largest offer waiting on every
-  connection. It checks the size of one socket, but not how many the operating system keeps once
-  their connections have ended. It's skipped on a machine without /proc.
+  connection. It checks the size of one socket, and how many hold replies once their connections
+  have ended. It's skipped on a machine without /proc.
 - **Bursts.** test/bursts.stet checks that readers who have asked ahead lose nothing, and
   test/offers.stet that slow readers lose nothing of a stream of offers.
 - **Full size.** test/run.stet fills the pool with the largest messages, for 1000 readers, and
@@ -194,7 +215,8 @@ Each `next` is such a pass, so one message takes about as long as that to reach 
 Nothing limits a client's pace either: 1000 readers that ask for `stats` at once delay the rest by
 about 400 ms. While offers wait, each change to their topic also takes a pass over them. 4090 of the
 largest delay the rest by up to 1.3 s if they arrive at once, and by 200 ms if they're settled at
-once.
+once. An ended connection is checked 20 times a second until its replies are gone, which takes 40% of
+a core for 4096 of them.
 
 ## The code
 | In src/ | |
@@ -206,5 +228,6 @@ once.
 | offers.stet | When an offer goes in, waits or is refused |
 | hub.stet | Shares the broker among connections, wakes them, has publishers take turns, and keeps the waiting offers |
 | protocol.stet, talk.stet | The wire format, and one connection's loop |
+| closing.stet | Keeps a connection that has ended until its replies are delivered or discarded |
 | shares.stet, message_lists.stet, fairness.stet | What the claims mean by a share, a backlog's messages and a fair loss. None of this runs |
 | proofs/ | Lemmas |

@@ -1,4 +1,6 @@
 # Reviews
+The five bugs below have been fixed, and the owner has settled the questions. README.md and NOTES.md
+say what holds today.
 
 ## 2027-01-07, of 08ac664
 I ran the built broker over loopback, on Linux. Three bugs turned up, all at the connections, and

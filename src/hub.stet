@@ -58,8 +58,8 @@ pub type SharedBroker {
   queues: Map<Text, Queue> = Map(),  // each topic's waiting offers, while it has any
   shortened: List<Text> = [],  // the topics whose queues have lost an offer to an eviction
   outcomes: Map<OfferId, Outcome> = Map(),  // each is kept until its ticket is dropped
-  sockets: Map<OfferId, net.ConnId> = Map(),  // where each offer came from, for as long
-  last_arrival: Int = 0,  // Publishes and offers are numbered together. That's an offer's id.
+  sockets: Map<OfferId, net.ConnId> = Map(),  // each offer's connection, kept likewise
+  last_arrival: Int = 0,  // Publishes and offers are numbered together, as they arrive.
 }
 
 // A message that's due to be forced is held back while it would overrun a reader that's asking.
