@@ -1,12 +1,5 @@
 # Notes
 
-## Open questions about the spec
-- **Should a `resize` be able to let a waiting `force` offer in?** If I shrink to less than the offered
-  message, I can't make room for it, so it stops waiting for me (rule 11) and overruns me. Growing can
-  likewise let one in that overruns a lagging reader. The ticket says just which resizes to refuse,
-  and these aren't among them. So they're granted, and the loss is the forced message's, which would
-  have gone in when its time was up. Should rule 16 have such an offer wait out its time?
-
 ## Rules that must always hold
 1. The charges add up exactly to the pages in use.
 2. A page is freed when its last reader lets go, and no sooner.
@@ -34,7 +27,8 @@
     of them.
 15. Whatever is ahead of my `refuse` offer, it doesn't go in once its time is up, and I'm told so
     promptly.
-16. A `resize` never costs me or anyone else a message or a connection.
+16. A `resize` never costs me or anyone else a message or a connection. One that's granted may end a
+    `force` offer's wait, and any loss is then the forced message's.
 
 ## Other rules
 - A client is one connection, reads one topic and doesn't sign in. So anyone who can connect may
@@ -53,6 +47,9 @@
   and if they have to let go, its own share rises too. It still gets the message that it asked for.
 - If memory or file descriptors are short, the broker takes fewer connections than `--max-clients`,
   and logs how many.
+- At a full broker, a newcomer takes the place of a client that has gone five seconds without sending
+  its first line, or less if many are doing so, and that client gets `bye server-full`. If there's
+  none, the newcomer gets it.
 - A loss ends a `next` that's waiting, with `none lost=N`.
 - A reader may be silent between commands, or leave its replies unread, for as long as it likes. Any
   other connection is closed after a minute of either, and so is any that stalls that long in a
