@@ -2,7 +2,11 @@
 // race can be repeated.
 import net
 import tasks
-import server/scenarios { checkpoint, close, send_sigterm, wait, write_bytes, write_bytes_until }
+import server/scenarios { close, wait, write_bytes_until }
+import ./scenes/client {
+  block_reader, connect_and_send, delivery, expect_after, is_full, last_words, offer, offer_command,
+  publish, read_to_end, receive, send, send_briefly, shut_down, stats, subscribe,
+}
 
 with scenarios
 
@@ -15,28 +19,17 @@ fn with_options(options: [Str], scenario: fn()) {
   scenarios.run(main, settings: settings, scenario)
 }
 
-// Sends text on the named connection, which stays open, and returns what arrives within a second.
-fn send(connection: Str, text: Str) -> Text {
-  write_bytes(connection, text, 1s).bytes().utf8_lossy()
+fn with_small_pool(scenario: fn()) {
+  with_options(["--pages", "8", "--max-allowance", "6"], scenario)
 }
 
-fn receive(connection: Str) -> Text { send(connection, "") }
-
-// Sends text, and returns what arrives before the server closes the connection, which it has to.
-fn last_words(connection: Str, text: Str) -> Text {
-  reply = write_bytes(connection, text, 1s)
-  expect reply.is_closed()
-  reply.bytes().utf8_lossy()
-}
-
-fn subscribe(connection: Str, terms: Str) {
-  expect send(connection, "subscribe {terms}\n").starts_with("ok reader=")
-}
-
-fn publish(name: Str, messages: [Str]) {
-  for message in messages {
-    expect send("author", "publish {name} {message.size}\n{message}\n").starts_with("ok readers=")
-  }
+// Leaves "ann" with no room for another message on "news".
+fn with_full_reader(scenario: fn()) {
+  with_server(() => {
+    subscribe("ann", "news 1 drop")
+    publish("news", ["0"])
+    scenario()
+  })
 }
 
 test "allowances come from the pool, and go back when a connection ends" {
@@ -106,10 +99,7 @@ test "even a reader may not stall in the middle of a command" {
 test "a shutdown doesn't wait for an idle reader" {
   with_server(() => {
     expect send("ann", "subscribe news 1 drop\n") == "ok reader=1\n"
-    since = checkpoint()
-    send_sigterm()
-    expect since.exit_codes() == [0]
-    expect checkpoint().at - since.at < 1000
+    expect shut_down() < 1s
     expect receive("ann") == "bye shutting-down\n"
   })
 }
@@ -123,8 +113,7 @@ test "each of a topic's readers gets its messages in order, and nobody else does
     expect send("author", "publish news 3\na\nb\npublish news 0\r\n\r\n")
       == "ok readers=2\n".repeat(2)
     for name in ["ann", "bob"] {
-      expect send(name, "next\nnext\nnext\n")
-        == "message 3 lost=0\na\nb\nmessage 0 lost=0\n\nnone lost=0\n"
+      expect send(name, "next\nnext\nnext\n") == delivery("a\nb") + delivery("") + "none lost=0\n"
     }
 
     expect send("cat", "next\n") == "none lost=0\n"
@@ -136,7 +125,7 @@ test "a reader that drops is told how many messages it lost" {
   with_server(() => {
     subscribe("ann", "news 2 drop")
     publish("news", ["a", "b", "c", "d", "e"])
-    expect send("ann", "next\nnext\n") == "message 1 lost=3\nd\nmessage 1 lost=0\ne\n"
+    expect send("ann", "next\nnext\n") == delivery("d", lost: 3) + delivery("e")
   })
 }
 
@@ -149,9 +138,7 @@ test "a reader that could pay alone keeps its backlog when those who shared it g
     close("gone")
     wait(1s)
     expect last_words("poor", "next\n") == "bye cannot-pay\n"
-    for text in ["a", "b", "c"] {
-      expect send("rich", "next\n") == "message 1 lost=0\n{text}\n"
-    }
+    for text in ["a", "b", "c"] { expect send("rich", "next\n") == delivery(text) }
   })
 }
 
@@ -161,8 +148,8 @@ test "a full pool still takes a message" {
     subscribe("bob", "sport 1 drop")
     publish("sport", ["goal"])
     publish("news", ["a", "x".repeat(65_536), "b"])
-    expect send("ann", "next\n") == "message 1 lost=2\nb\n"
-    expect send("bob", "next\n") == "message 4 lost=0\ngoal\n"
+    expect send("ann", "next\n") == delivery("b", lost: 2)
+    expect send("bob", "next\n") == delivery("goal")
   })
 }
 
@@ -200,7 +187,7 @@ test "the charges add up to the pages in use, and rise as readers finish" {
     publish("news", ["a", "b"])
     publish("sport", ["x".repeat(4097)])
     _ = send("ann", "next\n")
-    expect send("author", "stats\n") == """
+    expect stats() == """
       pool pages=40 page-size=4096 granted=10 used=4 readers=4
       reader 1 topic=news policy=drop allowance=1 backlog=1 charge=1/3
       reader 2 topic=news policy=disconnect allowance=2 backlog=2 charge=5/6
@@ -212,7 +199,7 @@ test "the charges add up to the pages in use, and rise as readers finish" {
     for name in ["ann", "bob", "dan"] { close(name) }
     wait(1s)
     _ = send("cat", "next\n")
-    expect send("author", "stats\n") == """
+    expect stats() == """
       pool pages=40 page-size=4096 granted=3 used=1 readers=1
       reader 3 topic=news policy=drop allowance=3 backlog=1 charge=1
 
@@ -228,12 +215,12 @@ test "a reader is disconnected as soon as someone's publish, read or exit leaves
     expect receive("poor") == ""
     match each("publish", "read", "exit") {
       "publish" => publish("news", ["c"])
-      "read" => expect send("rich", "next\n") == "message 1 lost=0\na\n"
+      "read" => expect send("rich", "next\n") == delivery("a")
       else => close("rich")
     }
 
     expect last_words("poor", "") == "bye cannot-pay\n"
-    expect not send("author", "stats\n").contains("reader 2 ")
+    expect not stats().contains("reader 2 ")
   })
 }
 
@@ -245,15 +232,15 @@ test "many readers who owe exactly their allowance stay, and go when they owe mo
     publish("news", ["b", "c"])
 
     // Each of the first 17 owes 16/17 + 2/34, and the others' 2/34 are rounded to make one page.
-    stats = send("author", "stats\n")
-    expect stats.starts_with("pool pages=40 page-size=4096 granted=34 used=18 readers=34\n")
-    expect stats.count(" backlog=18 charge=1\n") == 17
-    expect stats.count(" backlog=2 charge=8479/144144\n") == 12
-    expect stats.count(" backlog=2 charge=3533/60060\n") == 5
+    report = stats()
+    expect report.starts_with("pool pages=40 page-size=4096 granted=34 used=18 readers=34\n")
+    expect report.count(" backlog=18 charge=1\n") == 17
+    expect report.count(" backlog=2 charge=8479/144144\n") == 12
+    expect report.count(" backlog=2 charge=3533/60060\n") == 5
 
     publish("news", ["d"])
     for id in 1..=17 { expect last_words("reader-{id}", "") == "bye cannot-pay\n" }
-    expect send("reader-18", "next\n") == "message 1 lost=0\nb\n"
+    expect send("reader-18", "next\n") == delivery("b")
   })
 }
 
@@ -262,7 +249,7 @@ test "a waiting reader gets the next message at once, after its earlier replies"
     expect send("ann", "subscribe news 1 drop\nnext 60000\n") == "ok reader=1\n"
     wait(30s)
     publish("news", ["a"])
-    expect write_bytes("ann", "", 10ms).bytes() == "message 1 lost=0\na\n"
+    expect send("ann", "", 10ms) == delivery("a")
   })
 }
 
@@ -316,7 +303,7 @@ test "a reader that hangs up while it waits gives its allowance back" {
     subscribe("ann", "news 5 drop")
     expect send("ann", "next 60000\n") == ""
     close("ann")
-    expect send("author", "stats\n") == "pool pages=40 page-size=4096 granted=0 used=0 readers=0\n"
+    expect stats() == "pool pages=40 page-size=4096 granted=0 used=0 readers=0\n"
   })
 }
 
@@ -324,10 +311,7 @@ test "a shutdown doesn't wait for a waiting reader" {
   with_server(() => {
     subscribe("ann", "news 1 drop")
     expect send("ann", "next 60000\n") == ""
-    since = checkpoint()
-    send_sigterm()
-    expect since.exit_codes() == [0]
-    expect checkpoint().at - since.at < 1000
+    expect shut_down() < 1s
     expect receive("ann") == "bye shutting-down\n"
   })
 }
@@ -340,10 +324,10 @@ test "a reader whose socket is blocked holds up nobody, and no more pages than i
     for letter in "abcdefgh".chars {
       message = "{letter}".repeat(40_000)
       publish("news", [message])
-      expect send("ann", "next\n") == "message 40000 lost=0\n{message}\n"
+      expect send("ann", "next\n") == delivery(message)
     }
 
-    expect send("author", "stats\n").contains(" used=10 ")
+    expect stats().contains(" used=10 ")
   })
 }
 
@@ -353,33 +337,23 @@ test "a reader that can pay isn't cut off for being slow to take its replies" {
     message = "x".repeat(40_000)
     publish("news", [message, message, message])
     wait(2m)
-    expect send("monitor", "stats\n").contains(" readers=1\n")
-    expect receive("ann") == "message 40000 lost=0\n{message}\n".repeat(3)
+    expect stats().contains(" readers=1\n")
+    expect receive("ann") == delivery(message).repeat(3)
   })
 }
 
-// Leaves "ann" with a backlog of "b", and more replies than its socket can hold. The server holds
-// some replies back, so their number and the last request decide which of its calls is blocked.
-fn block_reader(policy: Str, last_request: Str) {
-  requests = "next 60000\n" + "stats\n".repeat(each(700, 1100, 3000)) + last_request
-  expect send("ann", "subscribe news 2 {policy}\n{requests}") == "ok reader=1\n"
-  publish("news", ["a", "b"])
-}
-
-fn each_request() -> Text { each("", "publish other 1\nx\n", "subscribe news 1 drop\n") }
-
 test "a reader that can pay keeps its backlog, however long it leaves its replies" {
   with_server(() => {
-    block_reader(each("drop", "disconnect"), each_request())
+    block_reader(each("drop", "disconnect"))
     wait(each(2m, 24h))
-    expect receive("ann").starts_with("message 1 lost=0\na\npool ")
-    expect send("ann", "next\n") == "message 1 lost=0\nb\n"
+    expect receive("ann").starts_with(delivery("a") + "pool ")
+    expect send("ann", "next\n") == delivery("b")
   })
 }
 
 test "a reader that can't pay gives up its connection, even if it never takes its replies" {
   with_options(["--pages", "40", "--max-clients", "2"], () => {
-    block_reader("disconnect", each_request())
+    block_reader("disconnect")
     publish("news", ["c", "d"])
     wait(2m)
     for name in ["bob", "cat"] { subscribe(name, "news 1 drop") }
@@ -407,11 +381,8 @@ test "a client that isn't a reader may not leave its replies" {
 
 test "a shutdown ends a reader that isn't taking its replies" {
   with_server(() => {
-    block_reader("drop", each_request())
-    since = checkpoint()
-    send_sigterm()
-    expect since.exit_codes() == [0]
-    expect checkpoint().at - since.at <= 4000
+    block_reader("drop")
+    expect shut_down() <= 4s
   })
 }
 
@@ -432,32 +403,9 @@ test "whatever order clients act in, a reader that could pay alone gets everythi
     })
 
     seen = send("rich", "next\n".repeat(4))
-    expect seen == ["a", "b", "c", "d"].map(text => "message 1 lost=0\n{text}\n").join("")
+    expect seen == ["a", "b", "c", "d"].map(text => delivery(text)).join("")
   })
 }
-
-fn offer(connection: Str, name: Str, message: Str, terms: Str) -> Text {
-  send(connection, offer_command(name, message, terms))
-}
-
-fn offer_command(name: Str, message: Str, terms: Str) -> Text {
-  "offer {name} {message.size} {terms}\n{message}\n"
-}
-
-// Sends text, and returns what arrives at once.
-fn send_briefly(connection: Str, text: Str) -> Text {
-  write_bytes(connection, text, 50ms).bytes().utf8_lossy()
-}
-
-// Sends text, and expects a reply after about `delay`.
-fn expect_after(delay: Duration, connection: Str, text: Str, reply: Str) {
-  expect write_bytes(connection, text, delay - 20ms).bytes().is_empty()
-  expect send_briefly(connection, "") == reply
-}
-
-fn delivery(message: Str) -> Text { "message {message.size} lost=0\n{message}\n" }
-
-fn stats() -> Text { send("monitor", "stats\n") }
 
 test "an offer goes in while its readers have room, and is then refused" {
   with_options([], () => {
@@ -532,7 +480,7 @@ test "a forced message makes a reader lag, and then only a refuse offer waits fo
     expect stats().ends_with(" backlog=1 charge=1 lagging\n")
     expect send_briefly("pam", offer_command("f", "2", "60000 force")) == "ok readers=1 short=1\n"
     expect_after(200ms, "pam", offer_command("f", "3", "200 refuse"), "error no-room short=1\n")
-    expect send("ann", "next\n") == "message 1 lost=2\n2\n"
+    expect send("ann", "next\n") == delivery("2", lost: 2)
     expect stats().ends_with(" backlog=0 charge=0\n")
   })
 }
@@ -553,20 +501,8 @@ test "a shutdown withdraws an offer, although it dismisses the reader that was s
     subscribe("ann", "h 1 drop")
     publish("h", ["0"])
     expect offer("pam", "h", "x", each("60000 force", "60000 refuse", "1100 force")) == ""
-    since = checkpoint()
-    send_sigterm()
-    expect since.exit_codes() == [0]
-    expect checkpoint().at - since.at < 1000
+    expect shut_down() < 1s
     expect receive("pam") == "bye shutting-down\n"
-  })
-}
-
-// Leaves "ann" with no room for another message on "news".
-fn with_full_reader(scenario: fn()) {
-  with_server(() => {
-    subscribe("ann", "news 1 drop")
-    publish("news", ["0"])
-    scenario()
   })
 }
 
@@ -576,7 +512,7 @@ test "a waiting offer holds up its own later commands, but no earlier reply and 
     expect send("pam", commands) == "ok readers=0\n"
     expect send_briefly("author", "publish news 1\n2\n") == "ok readers=1\n"
     expect send_briefly("quin", offer_command("other", "x", "9000 refuse")).starts_with("ok ")
-    expect send("ann", "next\nnext\n") == "message 1 lost=1\n2\n" + delivery("1")
+    expect send("ann", "next\nnext\n") == delivery("2", lost: 1) + delivery("1")
     expect receive("pam") == "ok readers=1 short=0\nerror not-subscribed\n"
   })
 }
@@ -708,7 +644,7 @@ test "an offer's time runs out even if its sender isn't taking its earlier repli
     expect send("ann", "subscribe news 10 drop\nnext 60000\n{requests}") == "ok reader=2\n"
     publish("news", List.filled(3, "x".repeat(25_000)))
     wait(4s)
-    expect send("bob", "next\n") == "message 1 lost=1\n1\n"
+    expect send("bob", "next\n") == delivery("1", lost: 1)
     expect receive("ann").ends_with("x\nok readers=1 short=1\n")
   })
 }
@@ -721,11 +657,9 @@ test "offers that are made at once each go in once, whatever the readers do" {
     seen = simulate(only: [], () => tasks.map_index(6, i => match i {
       0..=2 => {
         command = offer_command("news", "{i}", if i == 0 { "9000 force" } else { "9000 refuse" })
-        write_bytes("author-{i}", command, 10s).bytes().utf8_lossy()
+        send("author-{i}", command, 10s)
       }
-      3 => List
-        .filled_by(3, _ => write_bytes("ann", "next 9000\n", 10s).bytes().utf8_lossy())
-        .join("")
+      3 => List.filled_by(3, _ => send("ann", "next 9000\n", 10s)).join("")
       4 => stats()
       else => {
         close("gone")
@@ -770,10 +704,6 @@ test "a forced message that waited for a reader's next goes in as soon as that's
     expect send_briefly("quin", "") == "ok readers=1 short=1\n"
     expect send("ann", "next\n") == "none lost={if asks_twice { 1 } else { 2 }}\n"
   })
-}
-
-fn with_small_pool(scenario: fn()) {
-  with_options(["--pages", "8", "--max-allowance", "6"], scenario)
 }
 
 fn expect_resize(connection: Str, pages: Int) {
@@ -843,7 +773,7 @@ test "a larger allowance doesn't bring back what was lost" {
     expect_resize("ann", 3)
     publish("f", ["4"])
     expect send("ann", "next\n".repeat(3))
-      == "message 1 lost=2\n3\n" + delivery("4") + "none lost=0\n"
+      == delivery("3", lost: 2) + delivery("4") + "none lost=0\n"
   })
 }
 
@@ -1004,33 +934,6 @@ test "of a shrink and an offer that race for the same room, just one gets it" {
     expect send("ann", "next\nnext\n")
       == delivery("1") + if has_shrunk { "none lost=0\n" } else { delivery("2") }
   })
-}
-
-// A client that reads only when it's told to, and can close its sending side or reset.
-fn connect_and_send(requests: Str) -> net.Conn {
-  client = net.connect("127.0.0.1", 8090)
-  client.add(requests)
-  client
-}
-
-// Returns none if the connection is reset, which discards its replies.
-fn read_to_end(client: net.Conn) -> Text? {
-  var bytes = List<u8>()
-  loop {
-    match tasks.limit_waits(2m, () => Net.read(client, edit bytes, 65_536)) {
-      :ok(_) => {}
-      :closed => return bytes.utf8_lossy()
-      :malformed => return none
-      :timed_out | :canceled => panic("the connection didn't end")
-    }
-  }
-}
-
-fn is_full() -> Bool {
-  reply = send("newcomer", "next\n")
-  close("newcomer")
-  expect reply is "bye server-full\n" | "error not-subscribed\n"
-  reply == "bye server-full\n"
 }
 
 const empty_pool = "pool pages=16 page-size=4096 granted=0 used=0 readers=0\n"

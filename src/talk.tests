@@ -1,8 +1,9 @@
 // Tests offers to a busy topic. Work takes no time in a scene, so the broker here has a reader of
 // its own that has always asked, and whose every `next` takes five seconds to be answered.
-import server/scenarios { wait, write_bytes }
+import server/scenarios { wait }
 import ./broker { Broker }
 import ./hub { SharedBroker }
+import ./scenes/client { connect_and_send, delivery, send_briefly }
 
 with scenarios
 
@@ -31,10 +32,6 @@ fn busy_broker() -> u8 {
   0
 }
 
-fn send(connection: Str, text: Str) -> Text {
-  write_bytes(connection, text, 50ms).bytes().utf8_lossy()
-}
-
 // All that an offer can wait behind, apart from the slow reader itself.
 table Obstacle   | command: Str {
   publish        | "publish news 1\nx\n"
@@ -47,13 +44,13 @@ table Obstacle   | command: Str {
 fn behind_each_obstacle(own_count: Int, scenario: fn()) {
   obstacles = List.filled_by(each(0..=2), _ => each(Obstacle.all))
   scenarios.run(busy_broker, () => {
-    expect send("witness", "subscribe news 10 drop\n") == "ok reader=2\n"
-    for i, obstacle in obstacles { expect send("other-{i}", obstacle.command) == "" }
+    expect send_briefly("witness", "subscribe news 10 drop\n") == "ok reader=2\n"
+    for i, obstacle in obstacles { expect send_briefly("other-{i}", obstacle.command) == "" }
     scenario()
     wait(30s)
     count = obstacles.size + own_count
-    expect send("witness", "next\n".repeat(count + 1))
-      == "message 1 lost=0\nx\n".repeat(count) + "none lost=0\n"
+    expect send_briefly("witness", "next\n".repeat(count + 1))
+      == delivery("x").repeat(count) + "none lost=0\n"
   })
 }
 
@@ -61,8 +58,8 @@ test "whatever an offer is waiting behind, a reset withdraws it" {
   own_count = each(0, 1)
   terms = each("60000 refuse", "60000 force", "0 force")
   behind_each_obstacle(own_count, () => {
-    sender = net.connect("127.0.0.1", 8090)
-    sender.add(Obstacle.publish.command.repeat(own_count) + "offer news 4 {terms}\nGONE\n")
+    sender =
+      connect_and_send(Obstacle.publish.command.repeat(own_count) + "offer news 4 {terms}\nGONE\n")
     wait(200ms)
     net.reset(sender)
   })
@@ -76,8 +73,7 @@ test "whatever a refuse offer is waiting behind, it's refused when its time is u
   behind_each_obstacle(own_count, () => {
     commands = "offer news 4 {ms} refuse\nGONE\n" + Obstacle.publish.command.repeat(own_count)
     started = Clock.monotonic()
-    sender = net.connect("127.0.0.1", 8090)
-    sender.add(commands)
+    sender = connect_and_send(commands)
     expect sender.next()?.utf8_lossy() == "error no-room short=1\n"
     expect ms <= (Clock.monotonic() - started).ms() < ms + 50
     wait(30s)
@@ -87,11 +83,10 @@ test "whatever a refuse offer is waiting behind, it's refused when its time is u
 test "whatever an offer is waiting behind, a reset ends its connection within half a second" {
   terms = each("60000 refuse", "0 force")
   behind_each_obstacle(0, () => {
-    sender = net.connect("127.0.0.1", 8090)
-    sender.add("subscribe sport 1 drop\noffer news 4 {terms}\nGONE\n")
+    sender = connect_and_send("subscribe sport 1 drop\noffer news 4 {terms}\nGONE\n")
     wait(each(10ms, 200ms))
     net.reset(sender)
     wait(450ms)
-    expect send("monitor", "stats\n").contains(" readers=2\n")
+    expect send_briefly("monitor", "stats\n").contains(" readers=2\n")
   })
 }
