@@ -5,26 +5,26 @@ import tasks
 import server/scenarios { close, wait, write_bytes_until }
 import ./scenes/client {
   block_reader, connect_and_send, delivery, expect_after, is_full, last_words, offer, offer_command,
-  publish, read_to_end, receive, send, send_briefly, shut_down, stats, subscribe,
+  publish, read_to_end, receive, send, send_briefly, stats, subscribe,
 }
 
 with scenarios
 
 // Runs `scenario` against a server with a pool of 40 pages, so an allowance can be up to 10.
-fn with_server(scenario: fn()) { with_options(["--pages", "40"], scenario) }
+pub fn with_server(scenario: fn()) { with_options(["--pages", "40"], scenario) }
 
-fn with_options(options: [Str], scenario: fn()) {
+pub fn with_options(options: [Str], scenario: fn()) {
   var settings: List<Str> = ["--listen", "127.0.0.1:8090"]
   settings.extend(options)
   scenarios.run(main, settings: settings, scenario)
 }
 
-fn with_small_pool(scenario: fn()) {
+pub fn with_small_pool(scenario: fn()) {
   with_options(["--pages", "8", "--max-allowance", "6"], scenario)
 }
 
 // Leaves "ann" with no room for another message on "news".
-fn with_full_reader(scenario: fn()) {
+pub fn with_full_reader(scenario: fn()) {
   with_server(() => {
     subscribe("ann", "news 1 drop")
     publish("news", ["0"])
@@ -63,13 +63,6 @@ test "clients that ask at once can't be promised the same pages" {
   })
 }
 
-test "a line that isn't a command closes the connection" {
-  with_server(() => {
-    expect last_words("ann", "eat pears\nsubscribe news 1 drop\n") == "bye bad-command\n"
-    expect last_words("bob", "x".repeat(300) + "\n") == "bye too-long\n"
-  })
-}
-
 test "a client beyond the limit is turned away" {
   with_options(["--pages", "4", "--max-clients", "1"], () => {
     expect send("ann", "subscribe news 1 drop\n") == "ok reader=1\n"
@@ -93,14 +86,6 @@ test "even a reader may not stall in the middle of a command" {
     expect send("ann", each("nex", "publish news 5\nab")) == ""
     wait(2m)
     expect last_words("ann", "") == "bye idle\n"
-  })
-}
-
-test "a shutdown doesn't wait for an idle reader" {
-  with_server(() => {
-    expect send("ann", "subscribe news 1 drop\n") == "ok reader=1\n"
-    expect shut_down() < 1s
-    expect receive("ann") == "bye shutting-down\n"
   })
 }
 
@@ -153,17 +138,6 @@ test "a full pool still takes a message" {
   })
 }
 
-test "a message that's too large, cut short or longer than it said isn't published" {
-  with_server(() => {
-    subscribe("ann", "news 10 drop")
-    expect last_words("large", "publish news 65537\n") == "bye too-long\n"
-    expect last_words("long", "publish news 2\nabc\n") == "bye too-long\n"
-    expect send("short", "publish news 4\nab") == ""
-    close("short")
-    expect send("ann", "next\n") == "none lost=0\n"
-  })
-}
-
 test "readers agree on the order of messages that were published at once" {
   with_server(() => {
     subscribe("ann", "news 3 drop")
@@ -204,43 +178,6 @@ test "the charges add up to the pages in use, and rise as readers finish" {
       reader 3 topic=news policy=drop allowance=3 backlog=1 charge=1
 
       """
-  })
-}
-
-test "a reader is disconnected as soon as someone's publish, read or exit leaves it unable to pay" {
-  with_server(() => {
-    subscribe("rich", "news 10 drop")
-    subscribe("poor", "news 1 disconnect")
-    publish("news", ["a", "b"])
-    expect receive("poor") == ""
-    match each("publish", "read", "exit") {
-      "publish" => publish("news", ["c"])
-      "read" => expect send("rich", "next\n") == delivery("a")
-      else => close("rich")
-    }
-
-    expect last_words("poor", "") == "bye cannot-pay\n"
-    expect not stats().contains("reader 2 ")
-  })
-}
-
-test "many readers who owe exactly their allowance stay, and go when they owe more" {
-  with_server(() => {
-    for id in 1..=17 { subscribe("reader-{id}", "news 1 disconnect") }
-    publish("news", List.filled(16, "a"))
-    for id in 18..=34 { subscribe("reader-{id}", "news 1 disconnect") }
-    publish("news", ["b", "c"])
-
-    // Each of the first 17 owes 16/17 + 2/34, and the others' 2/34 are rounded to make one page.
-    report = stats()
-    expect report.starts_with("pool pages=40 page-size=4096 granted=34 used=18 readers=34\n")
-    expect report.count(" backlog=18 charge=1\n") == 17
-    expect report.count(" backlog=2 charge=8479/144144\n") == 12
-    expect report.count(" backlog=2 charge=3533/60060\n") == 5
-
-    publish("news", ["d"])
-    for id in 1..=17 { expect last_words("reader-{id}", "") == "bye cannot-pay\n" }
-    expect send("reader-18", "next\n") == delivery("b")
   })
 }
 
@@ -287,32 +224,12 @@ test "a wait ends when its time is up" {
   })
 }
 
-test "a waiting reader hears of a message that it can't pay for" {
-  with_server(() => {
-    subscribe("ann", "news 1 drop")
-    subscribe("bob", "news 1 disconnect")
-    for name in ["ann", "bob"] { expect send(name, "next 60000\n") == "" }
-    publish("news", ["x".repeat(9000)])
-    expect receive("ann") == "none lost=1\n"
-    expect last_words("bob", "") == "bye cannot-pay\n"
-  })
-}
-
 test "a reader that hangs up while it waits gives its allowance back" {
   with_server(() => {
     subscribe("ann", "news 5 drop")
     expect send("ann", "next 60000\n") == ""
     close("ann")
     expect stats() == "pool pages=40 page-size=4096 granted=0 used=0 readers=0\n"
-  })
-}
-
-test "a shutdown doesn't wait for a waiting reader" {
-  with_server(() => {
-    subscribe("ann", "news 1 drop")
-    expect send("ann", "next 60000\n") == ""
-    expect shut_down() < 1s
-    expect receive("ann") == "bye shutting-down\n"
   })
 }
 
@@ -351,15 +268,6 @@ test "a reader that can pay keeps its backlog, however long it leaves its replie
   })
 }
 
-test "a reader that can't pay gives up its connection, even if it never takes its replies" {
-  with_options(["--pages", "40", "--max-clients", "2"], () => {
-    block_reader("disconnect")
-    publish("news", ["c", "d"])
-    wait(2m)
-    for name in ["bob", "cat"] { subscribe(name, "news 1 drop") }
-  })
-}
-
 test "a reader that's dismissed gives up its connection, even if it never takes its replies" {
   with_options(["--pages", "40", "--max-clients", "2"], () => {
     // There are few enough replies that the server gets to the bad line.
@@ -376,13 +284,6 @@ test "a client that isn't a reader may not leave its replies" {
     _ = write_bytes_until("ann", "stats\n".repeat(5000), 1s, _ => true)
     wait(2m)
     subscribe("bob", "news 1 drop")
-  })
-}
-
-test "a shutdown ends a reader that isn't taking its replies" {
-  with_server(() => {
-    block_reader("drop")
-    expect shut_down() <= 4s
   })
 }
 
@@ -485,27 +386,6 @@ test "a forced message makes a reader lag, and then only a refuse offer waits fo
   })
 }
 
-test "a bad offer closes the connection" {
-  with_options([], () => {
-    for i, line in ["offer h 1 60001 refuse\n", "offer h 1 0\n", "offer h 1 0 drop\n"] {
-      expect last_words("bad-{i}", line) == "bye bad-command\n"
-    }
-
-    expect last_words("large", "offer h 65537 0 refuse\n") == "bye too-long\n"
-    expect last_words("long", "offer h 2 0 refuse\nabc\n") == "bye too-long\n"
-  })
-}
-
-test "a shutdown withdraws an offer, although it dismisses the reader that was short" {
-  with_options([], () => {
-    subscribe("ann", "h 1 drop")
-    publish("h", ["0"])
-    expect offer("pam", "h", "x", each("60000 force", "60000 refuse", "1100 force")) == ""
-    expect shut_down() < 1s
-    expect receive("pam") == "bye shutting-down\n"
-  })
-}
-
 test "a waiting offer holds up its own later commands, but no earlier reply and no publish" {
   with_full_reader(() => {
     commands = "publish other 1\nx\n" + offer_command("news", "1", "9000 refuse") + "next\n"
@@ -600,42 +480,6 @@ test "a reader that closed its side during an offer has left once it waits in ne
   })
 }
 
-test "a sender that can't pay loses its offer, whichever topic it reads" {
-  with_server(() => {
-    name = each("news", "sport")
-    subscribe("ann", "news 5 drop")
-    publish("news", ["0"])
-    subscribe("pam", "{name} 1 disconnect")
-    expect offer("pam", "news", "x".repeat(5 * 4096), "60000 force") == ""
-    expect offer("quin", "news", "1", "60000 refuse") == ""
-    large = "y".repeat(3 * 4096)
-    publish(name, [large])
-    expect send_briefly("pam", "") == "bye cannot-pay\n"
-    expect send_briefly("quin", "") == "ok readers=1 short=0\n"
-    messages: List<Text> = if name == "news" { ["0", large, "1"] } else { ["0", "1"] }
-    for message in messages { expect send("ann", "next\n") == delivery(message) }
-    expect send("ann", "next\n") == "none lost=0\n"
-  })
-}
-
-test "a sender that can't pay by the time its offer has arrived loses it" {
-  with_server(() => {
-    subscribe("ann", "news 1 drop")
-    expect send("pam", "subscribe sport 1 disconnect\noffer news 1 0 force\n") == "ok reader=2\n"
-    publish("sport", ["0", "1"])
-    expect last_words("pam", "x\n") == "bye cannot-pay\n"
-    expect send("ann", "next\n") == "none lost=0\n"
-  })
-}
-
-test "a sender that can't pay for its own forced message is still told that it went in" {
-  with_server(() => {
-    subscribe("pam", "news 1 disconnect")
-    expect last_words("pam", offer_command("news", "x".repeat(4097), "60000 force"))
-      == "ok readers=1 short=1\nbye cannot-pay\n"
-  })
-}
-
 test "an offer's time runs out even if its sender isn't taking its earlier replies" {
   with_server(() => {
     subscribe("bob", "sport 1 drop")
@@ -716,6 +560,13 @@ fn expect_refusal(connection: Str, pages: Int, code: Str) {
   expect stats() == before
 }
 
+test "only a reader can resize" {
+  with_small_pool(() => {
+    expect_refusal("ann", 1, "not-subscribed")
+    subscribe("ann", "g 1 drop")
+  })
+}
+
 test "a reader can change its allowance, or ask for the one that it has" {
   with_small_pool(() => {
     expect send("ann", "subscribe a 2 drop\n") == "ok reader=1\n"
@@ -774,17 +625,6 @@ test "a larger allowance doesn't bring back what was lost" {
     publish("f", ["4"])
     expect send("ann", "next\n".repeat(3))
       == delivery("3", lost: 2) + delivery("4") + "none lost=0\n"
-  })
-}
-
-test "only a reader can resize, and a bad resize closes the connection" {
-  with_small_pool(() => {
-    expect_refusal("ann", 1, "not-subscribed")
-    subscribe("ann", "g 1 drop")
-    for i, line in ["resize", "resize 0", "resize -1", "resize two", "resize 2 drop"] {
-      subscribe("bad-{i}", "g 1 drop")
-      expect last_words("bad-{i}", "{line}\n") == "bye bad-command\n"
-    }
   })
 }
 
@@ -1022,26 +862,5 @@ test "however a connection ends, its replies are discarded once it has taken non
     wait(8s)
     expect not is_full()
     expect read_to_end(client) is none
-  })
-}
-
-test "an evicted reader gets its last replies and its goodbye, whatever it sends in its minute" {
-  with_server(() => {
-    // The messages fit on the reader's side, or wait on the broker's, or block the broker.
-    count = each(1, 2, 3)
-    message = "m".repeat(25_000)
-    unfinished = each("", "nex", "publish other 5\nab")
-    client =
-      connect_and_send("subscribe t 7 disconnect\n" + "next 60000\n".repeat(count) + unfinished)
-    wait(1s)
-    publish("t", List.filled(count + 2, message))
-    expect stats().contains(" readers=0\n")
-
-    wait(each(3s, 50s))
-    line = each("next 60000\n", "nonsense\n", "x".repeat(300), "x".repeat(500_000), "")
-    if line.is_empty() { Net.shutdown(client) } else { client.add(line) }
-    wait(3s)
-    expect read_to_end(client)
-      == "ok reader=1\n" + delivery(message).repeat(count) + "bye cannot-pay\n"
   })
 }
