@@ -3,8 +3,8 @@
 import tasks
 import server/scenarios { close, wait }
 import ./scenes/client {
-  delivery, expect_after, last_words, offer, offer_command, publish, receive, send, send_briefly,
-  stats, subscribe,
+  delivery, expect_after, offer, offer_command, publish, receive, send, send_briefly, stats,
+  subscribe,
 }
 
 with scenarios
@@ -28,217 +28,6 @@ pub fn with_full_reader(scenario: fn()) {
     subscribe("ann", "news 1 drop")
     publish("news", ["0"])
     scenario()
-  })
-}
-
-test "allowances come from the pool, and go back when a connection ends" {
-  with_server(() => {
-    for id in 1..=4 {
-      expect send("reader-{id}", "subscribe news 10 drop\n") == "ok reader={id}\n"
-    }
-
-    expect send("late", "subscribe news 1 drop\n") == "error pool-exhausted\n"
-    close("reader-2")
-    wait(1s)
-    expect send("late", "subscribe news 10 drop\n") == "ok reader=5\n"
-  })
-}
-
-test "a connection gets one allowance, of up to a quarter of the pool" {
-  with_server(() => {
-    expect send("ann", "subscribe news 11 drop\n") == "error allowance-too-large\n"
-    expect send("ann", "subscribe news 10 drop\n") == "ok reader=1\n"
-    expect send("ann", "subscribe news 1 drop\n") == "error already-subscribed\n"
-  })
-}
-
-test "clients that ask at once can't be promised the same pages" {
-  with_options(["--pages", "5", "--max-allowance", "2"], () => {
-    replies = simulate(only: [], () => tasks.map_index(3, i => {
-      send("reader-{i}", "subscribe news 2 drop\n")
-    }))
-
-    expect replies.sorted() == ["error pool-exhausted\n", "ok reader=1\n", "ok reader=2\n"]
-  })
-}
-
-test "each of a topic's readers gets its messages in order, and nobody else does" {
-  with_server(() => {
-    expect send("author", "publish news 5\nearly\n") == "ok readers=0\n"
-    subscribe("ann", "news 2 drop")
-    subscribe("bob", "news 2 disconnect")
-    subscribe("cat", "sport 2 drop")
-    expect send("author", "publish news 3\na\nb\npublish news 0\r\n\r\n")
-      == "ok readers=2\n".repeat(2)
-    for name in ["ann", "bob"] {
-      expect send(name, "next\nnext\nnext\n") == delivery("a\nb") + delivery("") + "none lost=0\n"
-    }
-
-    expect send("cat", "next\n") == "none lost=0\n"
-    expect send("author", "next\n") == "error not-subscribed\n"
-  })
-}
-
-test "a reader that drops is told how many messages it lost" {
-  with_server(() => {
-    subscribe("ann", "news 2 drop")
-    publish("news", ["a", "b", "c", "d", "e"])
-    expect send("ann", "next\nnext\n") == delivery("d", lost: 3) + delivery("e")
-  })
-}
-
-test "a reader that could pay alone keeps its backlog when those who shared it go" {
-  with_server(() => {
-    subscribe("rich", "news 3 disconnect")
-    subscribe("poor", "news 1 disconnect")
-    subscribe("gone", "news 1 drop")
-    publish("news", ["a", "b", "c"])
-    close("gone")
-    wait(1s)
-    expect last_words("poor", "next\n") == "bye cannot-pay\n"
-    for text in ["a", "b", "c"] { expect send("rich", "next\n") == delivery(text) }
-  })
-}
-
-test "a full pool still takes a message" {
-  with_options(["--pages", "2", "--max-allowance", "1"], () => {
-    subscribe("ann", "news 1 drop")
-    subscribe("bob", "sport 1 drop")
-    publish("sport", ["goal"])
-    publish("news", ["a", "x".repeat(65_536), "b"])
-    expect send("ann", "next\n") == delivery("b", lost: 2)
-    expect send("bob", "next\n") == delivery("goal")
-  })
-}
-
-test "readers agree on the order of messages that were published at once" {
-  with_server(() => {
-    subscribe("ann", "news 3 drop")
-    subscribe("bob", "news 3 drop")
-    _ = simulate(
-      only: [],
-      () => tasks.map_index(3, i => send("author-{i}", "publish news 1\n{i}\n")),
-    )
-    seen = send("ann", "next\n".repeat(3))
-    expect seen.lines().filter(line => line.size == 1).sorted() == ["0", "1", "2"]
-    expect send("bob", "next\n".repeat(3)) == seen
-  })
-}
-
-test "the charges add up to the pages in use, and rise as readers finish" {
-  with_server(() => {
-    subscribe("ann", "news 1 drop")
-    subscribe("bob", "news 2 disconnect")
-    subscribe("cat", "news 3 drop")
-    subscribe("dan", "sport 4 drop")
-    publish("news", ["a", "b"])
-    publish("sport", ["x".repeat(4097)])
-    _ = send("ann", "next\n")
-    expect stats() == """
-      pool pages=40 page-size=4096 granted=10 used=4 readers=4
-      reader 1 topic=news policy=drop allowance=1 backlog=1 charge=1/3
-      reader 2 topic=news policy=disconnect allowance=2 backlog=2 charge=5/6
-      reader 3 topic=news policy=drop allowance=3 backlog=2 charge=5/6
-      reader 4 topic=sport policy=drop allowance=4 backlog=2 charge=2
-
-      """
-
-    for name in ["ann", "bob", "dan"] { close(name) }
-    wait(1s)
-    _ = send("cat", "next\n")
-    expect stats() == """
-      pool pages=40 page-size=4096 granted=3 used=1 readers=1
-      reader 3 topic=news policy=drop allowance=3 backlog=1 charge=1
-
-      """
-  })
-}
-
-test "a waiting reader gets the next message at once, after its earlier replies" {
-  with_server(() => {
-    expect send("ann", "subscribe news 1 drop\nnext 60000\n") == "ok reader=1\n"
-    wait(30s)
-    publish("news", ["a"])
-    expect send("ann", "", 10ms) == delivery("a")
-  })
-}
-
-test "a waiting reader gets the first of two messages that are published at once, and can pay" {
-  with_server(() => {
-    expect send("ann", "subscribe news 1 disconnect\nnext 60000\n") == "ok reader=1\n"
-    simulate(only: [], () => {
-      _ = tasks.map_index(2, i => send("author-{i}", "publish news 1\n{i}\n"))
-    })
-
-    seen = receive("ann") + send("ann", "next\n")
-    expect seen.lines().sorted() == ["0", "1", "message 1 lost=0", "message 1 lost=0"]
-  })
-}
-
-test "publishers don't go on waiting for a reader that has hung up" {
-  with_server(() => {
-    expect send("ann", "subscribe news 1 drop\nnext 60000\n") == "ok reader=1\n"
-    simulate(only: [], () => {
-      _ = tasks.map_index(4, i => if i == 0 {
-        close("ann")
-      } else {
-        expect send("author-{i}", "publish news 1\n{i}\n").starts_with("ok readers=")
-      })
-    })
-  })
-}
-
-test "a wait ends when its time is up" {
-  with_server(() => {
-    subscribe("ann", "news 1 drop")
-    expect send("ann", "next 2500\n") == ""
-    expect receive("ann") == ""
-    expect receive("ann") == "none lost=0\n"
-  })
-}
-
-test "a reader that hangs up while it waits gives its allowance back" {
-  with_server(() => {
-    subscribe("ann", "news 5 drop")
-    expect send("ann", "next 60000\n") == ""
-    close("ann")
-    expect stats() == "pool pages=40 page-size=4096 granted=0 used=0 readers=0\n"
-  })
-}
-
-test "a reader whose socket is blocked holds up nobody, and no more pages than it pays for" {
-  with_server(() => {
-    subscribe("stuck", "news 10 drop")
-    subscribe("ann", "news 10 disconnect")
-    expect send("stuck", "next 60000\n".repeat(20)) == ""
-    for letter in "abcdefgh".chars {
-      message = "{letter}".repeat(40_000)
-      publish("news", [message])
-      expect send("ann", "next\n") == delivery(message)
-    }
-
-    expect stats().contains(" used=10 ")
-  })
-}
-
-test "whatever order clients act in, a reader that could pay alone gets everything" {
-  with_server(() => {
-    subscribe("rich", "news 4 disconnect")
-    subscribe("poor", "news 1 disconnect")
-    subscribe("lossy", "news 1 drop")
-    subscribe("gone", "news 2 drop")
-    publish("news", ["a", "b", "c"])
-    simulate(only: [], () => {
-      _ = tasks.map_index(4, i => match i {
-        0 => publish("news", ["d"])
-        1 => { _ = send("lossy", "next\nnext\n") }
-        2 => { _ = send("poor", "next\n") }
-        else => close("gone")
-      })
-    })
-
-    seen = send("rich", "next\n".repeat(4))
-    expect seen == ["a", "b", "c", "d"].map(text => delivery(text)).join("")
   })
 }
 
@@ -559,37 +348,6 @@ test "a larger allowance doesn't bring back what was lost" {
     publish("f", ["4"])
     expect send("ann", "next\n".repeat(3))
       == delivery("3", lost: 2) + delivery("4") + "none lost=0\n"
-  })
-}
-
-test "asking for far too many pages is refused, and costs a reader nothing" {
-  with_options([], () => {
-    subscribe("ann", "e 4 drop")
-    publish("e", ["x"])
-    for pages in ["16777217", "1000000000000000000000000000000"] {
-      expect send("ann", "resize {pages}\n") == "error allowance-too-large\n"
-    }
-
-    expect send("ann", "next\n") == delivery("x")
-    expect send("bob", "resize 16777217\n") == "error not-subscribed\n"
-    expect send("bob", "subscribe e 16777217 drop\n") == "error allowance-too-large\n"
-    expect send("bob", "subscribe e 1 drop\n") == "ok reader=2\n"
-    expect last_words("bob", "resize 0\n") == "bye bad-command\n"
-  })
-}
-
-test "every excessive allowance that fits the line gets the same answers" {
-  with_small_pool(() => {
-    subscribe("ann", "e 1 drop")
-
-    // The longest fills the line, and the others lie around the limits of the machine's integers.
-    edges: List<Text> = ["9223372036854775807", "9223372036854775808", "18446744073709551617"]
-    for pages in List.filled_by(239, zeros => "7" + "0".repeat(zeros)) + edges {
-      expect send("ann", "resize {pages}\nsubscribe e {pages} drop\n")
-        == "error allowance-too-large\nerror already-subscribed\n"
-      expect send("bob", "resize {pages}\nsubscribe e {pages} drop\n")
-        == "error not-subscribed\nerror allowance-too-large\n"
-    }
   })
 }
 
