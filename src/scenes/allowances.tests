@@ -27,6 +27,21 @@ test "a connection gets one allowance, of up to a quarter of the pool" {
   })
 }
 
+test "a quarter of the pool is rounded up" {
+  with_options(["--pages", "5"], () => {
+    expect send("ann", "subscribe t 3 drop\n") == "error allowance-too-large\n"
+    expect send("ann", "subscribe t 2 drop\n") == "ok reader=1\n"
+  })
+}
+
+test "the largest allowance may be set above the pool, which still limits it" {
+  with_options(["--pages", "4", "--max-allowance", "10"], () => {
+    expect send("ann", "subscribe t 11 drop\n") == "error allowance-too-large\n"
+    expect send("ann", "subscribe t 5 drop\n") == "error pool-exhausted\n"
+    expect send("ann", "subscribe t 4 drop\n") == "ok reader=1\n"
+  })
+}
+
 test "asking for far too many pages is refused, and costs a reader nothing" {
   with_options([], () => {
     subscribe("ann", "e 4 drop")

@@ -1,7 +1,7 @@
 // Input that isn't a command or a whole message.
 import server/scenarios { close }
 import ../main { with_options, with_server, with_small_pool }
-import ./client { last_words, send, subscribe }
+import ./client { delivery, last_words, send, subscribe }
 
 with scenarios
 
@@ -9,6 +9,18 @@ test "a line that isn't a command closes the connection" {
   with_server(() => {
     expect last_words("ann", "eat pears\nsubscribe news 1 drop\n") == "bye bad-command\n"
     expect last_words("bob", "x".repeat(300) + "\n") == "bye too-long\n"
+  })
+}
+
+test "a line may have extra spaces and zeros, but its case matters and it can't exceed 256 bytes" {
+  with_options([], () => {
+    expect send("ann", "  subscribe   News  002  drop  \r\n") == "ok reader=1\n"
+    expect send("author", "publish news 1\na\n") == "ok readers=0\n"
+    expect send("author", "publish News 1\nb\n") == "ok readers=1\n"
+    expect send("ann", "next\n") == delivery("b")
+    expect send("ann", "next".pad_end(256) + "\n") == "none lost=0\n"
+    expect last_words("ann", "next".pad_end(257) + "\n") == "bye too-long\n"
+    expect last_words("bob", "STATS\n") == "bye bad-command\n"
   })
 }
 

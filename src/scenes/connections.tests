@@ -16,6 +16,41 @@ test "a client beyond the limit is turned away" {
   })
 }
 
+// Has a client take the only place, and leaves it open for `scenario`.
+fn with_place_taken(requests: Str, scenario: fn(net.Conn)) {
+  with_options(["--max-clients", "1"], () => scenario(connect_and_send(requests)))
+}
+
+test "a client that has yet to send anything keeps its place for a few seconds" {
+  with_place_taken("", _ => {
+    wait(3s)
+    expect is_full()
+  })
+}
+
+test "a client that has sent nothing for longer gives way to a newcomer" {
+  with_place_taken("", client => {
+    wait(12s)
+    expect not is_full()
+    expect read_to_end(client) == "bye server-full\n"
+  })
+}
+
+test "a client that has sent a command doesn't give way to a newcomer" {
+  with_place_taken("next\n", _ => {
+    wait(12s)
+    expect is_full()
+  })
+}
+
+test "a client that has had its goodbye gives way to a newcomer, although it hasn't closed" {
+  with_place_taken("nonsense\n", client => {
+    expect client.next()?.utf8_lossy() == "bye bad-command\n"
+    wait(200ms)
+    expect not is_full()
+  })
+}
+
 test "only a reader may stay silent" {
   with_server(() => {
     expect send("reader", "subscribe news 1 drop\n") == "ok reader=1\n"

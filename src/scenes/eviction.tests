@@ -86,6 +86,17 @@ test "an evicted reader gets its last replies and its goodbye, whatever it sends
   })
 }
 
+test "a reader that's evicted partway through a publish doesn't get it published" {
+  with_options([], () => {
+    subscribe("kim", "u 1 drop")
+    subscribe("ann", "t 1 disconnect")
+    expect send("ann", "publish u 5\nab") == ""
+    publish("t", ["1", "2"])
+    expect last_words("ann", "cde\n") == "bye cannot-pay\n"
+    expect send("kim", "next 200\n") == "none lost=0\n"
+  })
+}
+
 test "a sender that can't pay loses its offer, whichever topic it reads" {
   with_server(() => {
     name = each("news", "sport")

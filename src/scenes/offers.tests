@@ -99,6 +99,21 @@ test "a small offer can't pass a large one" {
   })
 }
 
+test "a forced message passes a waiting offer, which then waits for the room that it took" {
+  with_options([], () => {
+    large = "p".repeat(4097)
+    subscribe("ann", "t 2 drop")
+    publish("t", ["0"])
+    expect offer("pam", "t", large, "60000 refuse") == ""
+    expect send_briefly("quin", offer_command("t", "b", "0 force")) == "ok readers=1 short=0\n"
+    expect send("ann", "next\n") == delivery("0")
+    expect receive("pam") == ""
+    expect send("ann", "next\n") == delivery("b")
+    expect send_briefly("pam", "") == "ok readers=1 short=0\n"
+    expect send("ann", "next\n") == delivery(large)
+  })
+}
+
 test "an offer goes in when the one ahead of it runs out of time" {
   with_server(() => {
     subscribe("ann", "news 2 drop")

@@ -2,7 +2,9 @@
 import tasks
 import server/scenarios { close }
 import ../main { with_full_reader, with_options, with_server, with_small_pool }
-import ./client { delivery, offer, publish, receive, send, send_briefly, stats, subscribe }
+import ./client {
+  delivery, last_words, offer, publish, receive, send, send_briefly, stats, subscribe,
+}
 
 with scenarios
 
@@ -157,6 +159,23 @@ test "a waiting offer is settled as soon as its reader has shrunk too far to mak
     expect send_briefly("ann", "resize 1\n") == "ok allowance=1\n"
     expect send_briefly("pam", "")
       == if fallback == "refuse" { "error no-room short=1\n" } else { "ok readers=1 short=1\n" }
+  })
+}
+
+test "a resize may end an offer's wait, and the reader is only harmed if the message is forced" {
+  with_options([], () => {
+    subscribe("ann", "t 3 disconnect")
+    publish("t", ["1"])
+    fallback = each("force", "refuse")
+    expect offer("pam", "t", "x".repeat(12_288), "60000 {fallback}") == ""
+    if fallback == "force" {
+      expect last_words("ann", "resize 2\n") == "ok allowance=2\nbye cannot-pay\n"
+      expect receive("pam") == "ok readers=1 short=1\n"
+    } else {
+      expect_resize("ann", 2)
+      expect receive("pam") == "error no-room short=1\n"
+      expect send("ann", "next\n") == delivery("1")
+    }
   })
 }
 
