@@ -18,6 +18,9 @@ pub fn Progress.new(socket: net.ConnId) -> Progress {
   Progress { socket, since: Clock.monotonic() }
 }
 
+// Gives the client a whole minute from now.
+pub fn Progress.restart(edit self) { self = Progress(@socket) }
+
 fn Progress.update(edit self) {
   waiting = Net.unacked_bytes(@socket)
   taken = Net.bytes_written(@socket) - waiting
@@ -30,9 +33,12 @@ pub fn Progress.follow(edit self) {
   while tasks.sleep(open_check_interval) is :woke { @update() }
 }
 
+// Returns once the client has stalled or reset, or the task is canceled.
+pub fn Progress.wait_until_stalled(edit self) { @wait(() => false) }
+
 // Returns once `is_done` holds, the client has stalled or reset, or the task is canceled. It
 // discards the client's input, since one that's blocked on sending might never get to read.
-pub fn Progress.wait(edit self, is_done: fn() -> Bool) {
+fn Progress.wait(edit self, is_done: fn() -> Bool) {
   var has_closed = false
   while tasks.yield_now() and not is_done() and Net.peek(@socket) is not :broken {
     @update()
@@ -57,7 +63,7 @@ pub fn deliver(edit connection: Connection, goodbye: Str, edit progress: Progres
       if not goodbye.is_empty() { connection.send(goodbye) }
       connection.flush()
     },
-    watched => watched.wait(() => false),
+    watched => watched.wait_until_stalled(),
   )
 
   progress.wait(() => can_close(socket))

@@ -10,6 +10,7 @@ import tasks
 import server/config
 import server/listener
 import ./broker { Broker }
+import ./endings
 import ./hub { Hub, SharedBroker }
 import ./pages { page_size }
 import ./talk { ClientCount }
@@ -39,7 +40,7 @@ fn main() {
       talk.options(max_clients),
       port => Console.line("listening on {address.line_with_port(port)}"),
       connection => talk.handle_connection(edit connection),
-      talk.send_goodbye,
+      endings.send_goodbye,
     )
     if not has_listened { tasks.quit(1) }
   }

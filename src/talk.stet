@@ -1,16 +1,18 @@
-// Handles one connection: it reads each command, runs it, and sends the reply.
+// Handles one connection: it reads each command, runs it, and sends the reply. endings.stet says
+// what happens when that stops.
 import addr
 import net
 import sockets { Sockets }
 import tasks
 import server/listener { Connection }
 import ./broker { Request }
-import ./closing { Progress }
+import ./closing
+import ./endings { Ending, Membership }
 import ./hub { Hub, Outcome, Ticket }
 import ./offers { Fallback, Sender }
 import ./pages { Message, max_message_size }
 import ./protocol
-import ./topic { Origin, Policy, ReaderId }
+import ./topic { Origin, Policy }
 
 const request_timeout = 60s
 const shutdown_check_interval = 500ms
@@ -42,33 +44,12 @@ pub fn options(max_clients: ClientCount) -> listener.Options {
   }
 }
 
-// However a connection ends, its Membership is dropped, which gives its allowance back.
-unique type Membership { topic: Text, id: ReaderId } cleanup Hub.leave(topic, id)
-
-// The broker's own reasons to end a connection. A client that sends a bad command may be speaking
-// some other protocol.
-table Dismissal | code: Str {
-  cannot_pay    | "cannot-pay"
-  bad_command   | "bad-command"
-}
-
 pub fn handle_connection(edit connection: Connection) {
   limit_socket_buffers(connection)
-  var progress = Progress(connection.socket)
-  run_commands(edit connection, edit progress) catch ending {
-    match ending {
-      Dismissal(reason) => closing.deliver(edit connection, "bye {reason.code}\n", edit progress)
-      listener.EndReason(reason) => match reason {
-        :idle | :too_long => closing.deliver(edit connection, goodbye(reason), edit progress)
-        :closed | :full => {
-          // Only the listener knows what to tell a client that it's ending to make room.
-          closing.deliver(edit connection, "", edit progress)
-          fail reason
-        }
-        :draining | :stopped(_) | :aborted => fail reason
-      }
-    }
-  }
+  origin = origin_of(connection.address(), connection.source())
+  endings.serve(edit connection, (client, membership) => {
+    run_command(edit client, edit membership, origin)
+  })
 }
 
 // Otherwise the system lets them grow to megabytes, which nobody is charged for.
@@ -79,44 +60,6 @@ fn limit_socket_buffers(connection: Connection) {
       fail listener.EndReason.aborted
     }
   }
-}
-
-fn run_commands(edit connection: Connection, edit progress: Progress) {
-  origin = origin_of(connection.address(), connection.source())
-  var membership: Membership? = none
-  tasks.cancel_when_with(
-    edit progress,
-    () => while membership is none { run_command(edit connection, edit membership, origin) },
-    watched => watched.follow(),
-  )
-  (name, id) = membership.map(member => (member.topic, member.id)) else panic("it has subscribed")
-
-  // A reader may be as slow as it can pay for, to ask or to take its replies. TCP drops a dead one.
-  connection.idle_timeout = forever
-  connection.write_timeout = forever
-  socket = connection.socket
-  tasks.cancel_when(
-    () => loop { run_command(edit connection, edit membership, origin) },
-    () => wait_until_overdue(name, id, socket),
-  ) catch ending {
-    progress = Progress(socket)  // Its minute only starts now.
-
-    // Nothing that it sends after an eviction changes what it's told.
-    is_from_input = ending is listener.EndReason(:closed | :too_long | :idle)
-    if is_from_input and Hub.is_evicted(name, id) { fail Dismissal.cannot_pay }
-    fail ending
-  }
-}
-
-// A reader may be evicted while its socket is blocked, and then that can't go on for ever.
-fn wait_until_overdue(name: Str, id: ReaderId, socket: net.ConnId) {
-  wait_until_evicted(name, id)
-  var progress = Progress(socket)
-  progress.wait(() => false)
-}
-
-fn wait_until_evicted(name: Str, id: ReaderId) {
-  _ = hub.on_eviction(name).wait_until(() => Hub.is_evicted(name, id))
 }
 
 fn run_command(edit connection: Connection, edit membership: Membership?, origin: Origin) {
@@ -155,12 +98,12 @@ fn read_command(edit connection: Connection, membership: Membership?) -> protoco
   }
 
   line = if membership is some(member) {
-    read_line_unless_evicted(edit connection, member)
+    member.read_line(edit connection, protocol.max_line_size)
   } else {
     connection.read_line(protocol.max_line_size)
   }
 
-  protocol.parse_command(line) else fail Dismissal.bad_command
+  protocol.parse_command(line) else fail Ending.bad_command
 }
 
 // Reading a line may let publishers run, and they wouldn't know that this reader has asked.
@@ -169,16 +112,6 @@ fn take_buffered_next(edit connection: Connection) -> Duration? {
   some(:next(wait)) = protocol.parse_command(connection.buffered()[..end]) else return none
   connection.skip(end + 1)
   wait
-}
-
-fn read_line_unless_evicted(edit connection: Connection, member: Membership) -> List<u8> {
-  line = connection.read_line_or(
-    protocol.max_line_size,
-    hub.on_eviction(member.topic),
-    () => Hub.is_evicted(member.topic, member.id),
-  )
-  if Hub.is_evicted(member.topic, member.id) { fail Dismissal.cannot_pay }
-  line else panic("a reader that was evicted stays evicted")
 }
 
 fn subscribe(
@@ -193,7 +126,7 @@ fn subscribe(
     return "error {refusal.code}\n"
   }
 
-  membership = Membership { topic: name, id }
+  membership = Membership(name, id)
   "ok reader={id}\n"
 }
 
@@ -203,7 +136,7 @@ fn resize(membership: Membership?, allowance: Request) -> Text {
     return "error {refusal.code}\n"
   }
 
-  if not was_there { fail Dismissal.cannot_pay }
+  if not was_there { fail Ending.cannot_pay }
   "ok allowance={allowance}\n"
 }
 
@@ -213,29 +146,10 @@ fn read_message(edit connection: Connection, membership: Membership?, size: Size
   if size > max_message_size { fail listener.EndReason.too_long }
   has_arrived = connection.buffered().size > size and connection.buffered()[size..].has('\n')
   if membership is some(member) and not has_arrived {
-    read_body_unless_evicted(edit connection, member, size)
+    member.read_with(edit connection, client => read_body(edit client, size))
   } else {
     read_body(edit connection, size)
   }
-}
-
-// An evicted reader's input is being discarded, so the rest of its message may never come whole.
-fn read_body_unless_evicted(
-  edit connection: Connection,
-  member: Membership,
-  size: MessageSize,
-) -> Message {
-  connection.flush()  // The eviction mustn't interrupt a write.
-  message = tasks.cancel_when(
-    () => read_body(edit connection, size),
-    () => wait_until_evicted(member.topic, member.id),
-  ) catch reason {
-    if Hub.is_evicted(member.topic, member.id) { fail Dismissal.cannot_pay }
-    fail reason
-  }
-
-  if Hub.is_evicted(member.topic, member.id) { fail Dismissal.cannot_pay }
-  message
 }
 
 fn read_body(edit connection: Connection, size: MessageSize) -> Message {
@@ -274,7 +188,7 @@ fn send_outcome(edit connection: Connection, ticket: Ticket) {
   match outcome {
     :admitted(receipt) => connection.send("ok readers={receipt.readers} short={receipt.short}\n")
     :refused(short) => connection.send("error no-room short={short}\n")
-    :sender_evicted => fail Dismissal.cannot_pay
+    :sender_evicted => fail Ending.cannot_pay
     :sender_reset => fail listener.EndReason.aborted
   }
 
@@ -304,7 +218,7 @@ fn send_next(edit connection: Connection, membership: Membership?, wait: Duratio
   Hub.ask(member.id)
   if not tasks.yield_now() { fail listener.EndReason.draining }  // Buffered `next`s never wait.
   wait_for_news(edit connection, member, deadline)
-  delivery = Hub.next(member.topic, member.id) else fail Dismissal.cannot_pay
+  delivery = Hub.next(member.topic, member.id) else fail Ending.cannot_pay
   connection.send(protocol.delivery_reply(delivery))
 }
 
@@ -319,18 +233,4 @@ fn wait_for_news(edit connection: Connection, member: Membership, deadline: Mono
     )
     if outcome is :peer_closed { fail listener.EndReason.closed }
   }
-}
-
-// The listener calls this whenever a connection ends, unless handle_connection returned normally.
-pub fn send_goodbye(socket: net.Conn, reason: listener.EndReason) {
-  line = goodbye(reason)
-  if not line.is_empty() { _ = Net.write(socket, line) }
-}
-
-table goodbye(reason: listener.EndReason) -> Str {
-  :full                              => "bye server-full\n"
-  :idle                              => "bye idle\n"
-  :draining                          => "bye shutting-down\n"
-  :too_long                          => "bye too-long\n"
-  :stopped(_) or :closed or :aborted => ""
 }

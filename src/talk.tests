@@ -20,7 +20,7 @@ fn busy_broker() -> u8 {
       options(16),
       _ => {},
       connection => handle_connection(edit connection),
-      send_goodbye,
+      endings.send_goodbye,
       () => loop {
         Hub.ask(id)
         if tasks.sleep(5s) is not :woke { break }
