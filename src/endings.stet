@@ -6,6 +6,7 @@ import server/listener { Connection, EndReason }
 import ./closing { Progress }
 import ./hub { Hub }
 import ./topic { ReaderId }
+import ./wakeups
 
 // A command ends its connection by failing with one of these, or with a bare EndReason. A client
 // that sends a bad command may be speaking some other protocol.
@@ -97,13 +98,15 @@ fn run_commands(
 }
 
 fn wait_until_evicted(name: Str, id: ReaderId) {
-  _ = hub.on_eviction(name).wait_until(() => Hub.is_evicted(name, id))
+  _ = wakeups.on_eviction(name).wait_until(() => Hub.is_evicted(name, id))
 }
 
 // A reader reads through these, which stop waiting at an eviction.
 
 pub fn Membership.read_line(self, edit connection: Connection, max_size: Size) -> List<u8> {
-  @unless_evicted(connection.read_line_or(max_size, hub.on_eviction(@topic), () => @is_evicted()))
+  @unless_evicted(
+    connection.read_line_or(max_size, wakeups.on_eviction(@topic), () => @is_evicted())
+  )
 }
 
 pub fn Membership.read_with<T>(

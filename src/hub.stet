@@ -4,31 +4,11 @@ import net
 import tasks
 import server/listener
 import ./broker { Broker, Receipt, Refusal, Report, Request }
+import ./lines { Arrival, Lines, overruns }
 import ./offers { Fallback, Offer, OfferId, Sender }
 import ./pages { Message, MessagePages, pages_for }
-import ./topic { Delivery, Origin, Policy, Reader, ReaderId }
-
-const published = tasks.Notify.new()
-const evicted = tasks.Notify.new()
-const answered = tasks.Notify.new()
-const line_moved = tasks.Notify.new()
-const offer_changed = tasks.Notify.new()
-
-// Woken when the topic gets a message.
-pub fn on_message(name: Str) -> tasks.Notify { published.derive_from_text(name) }
-
-// Woken when one of the topic's readers is disconnected because it can't pay.
-pub fn on_eviction(name: Str) -> tasks.Notify { evicted.derive_from_text(name) }
-
-// Woken when one of the topic's readers has had its `next` answered or has left, and when one of
-// its offers stops waiting.
-fn on_answer(name: Str) -> tasks.Notify { answered.derive_from_text(name) }
-
-// Woken when the publish is first in its line.
-fn on_turn(arrival: Int) -> tasks.Notify { line_moved.derive(arrival) }
-
-// Woken when the offer is settled, or when it's held back and a reader has been answered.
-fn on_offer(id: OfferId) -> tasks.Notify { offer_changed.derive(id) }
+import ./topic { Delivery, Origin, Policy, ReaderId }
+import ./wakeups { on_eviction, on_message, on_obstacle_gone, on_offer, on_turn }
 
 // The broker is edited in place, since a draft of it would be a second copy of the messages.
 pub shared port Hub = SharedBroker {
@@ -54,12 +34,12 @@ pub shared port Hub = SharedBroker {
 pub type SharedBroker {
   broker: Broker,
   asking: Set<ReaderId> = Set(),  // the readers with a `next` that has yet to be answered
-  lines: Map<Text, List<Int>> = Map(),  // each topic's waiting publishes, while it has any
+  lines: Lines = Lines(),
   queues: Map<Text, Queue> = Map(),  // each topic's waiting offers, while it has any
   shortened: List<Text> = [],  // the topics whose queues have lost an offer to an eviction
   outcomes: Map<OfferId, Outcome> = Map(),  // each is kept until its ticket is dropped
   sockets: Map<OfferId, net.ConnId> = Map(),  // each offer's connection, kept likewise
-  last_arrival: Int = 0,  // Publishes and offers are numbered together, as they arrive.
+  last_offer: OfferId = 0,
 }
 
 // A message that's due to be forced is held back while it would overrun a reader that's asking.
@@ -72,16 +52,16 @@ pub unique type Ticket { topic: Text, id: OfferId, deadline: MonotonicTime }
   cleanup Hub.withdraw(topic, id)
 
 // A publish's place in its topic's line.
-unique type Place { topic: Text, arrival: Int } cleanup Hub.leave_line(topic, arrival)
+unique type Place { topic: Text, arrival: Arrival } cleanup Hub.leave_line(topic, arrival)
 
 pub fn SharedBroker.new(take broker: Broker) -> SharedBroker { SharedBroker { broker } }
 
 // Publishes a message, but first lets any reader that it would overrun take the ones that it has
-// asked for. Publishers wait in line, so that a flood can't take all of the room as it's made.
+// asked for.
 pub fn publish_in_turn(name: Str, message: Message) -> Size fails tasks.CancelReason {
   place = Hub.line_up(name)
   can_go = on_turn(place.arrival).wait_until(() => Hub.is_first(name, place.arrival))
-    and on_answer(name).wait_until(() => not Hub.must_wait(name, pages_for(message)))
+    and on_obstacle_gone(name).wait_until(() => not Hub.must_wait(name, pages_for(message)))
   if not can_go { fail_canceled() }
   Hub.publish(name, message)
 }
@@ -131,13 +111,11 @@ fn SharedBroker.leave(edit self, name: Str, id: ReaderId) {
 }
 
 fn SharedBroker.line_up(edit self, name: Str) -> Place {
-  @last_arrival += 1
-  @lines.get_or_insert(name, []).push(@last_arrival)
-  Place { topic: name, arrival: @last_arrival }
+  Place { topic: name, arrival: @lines.join(name) }
 }
 
-fn SharedBroker.is_first(self, name: Str, arrival: Int) -> Bool {
-  @lines.get(name)?.first() == arrival
+fn SharedBroker.is_first(self, name: Str, arrival: Arrival) -> Bool {
+  @lines.first(name) == arrival
 }
 
 // An offer that's held back came before every publish in the line, which mustn't take its room.
@@ -145,20 +123,13 @@ fn SharedBroker.must_wait(self, name: Str, pages: MessagePages) -> Bool {
   @held_back(name) is not none or overruns(@broker.readers(name), @asking, pages)
 }
 
-fn SharedBroker.leave_line(edit self, name: Str, arrival: Int) {
-  edit line = @lines.get(name) else return
-  line.retain(other => other != arrival)
-  if line.first() is some(first) { on_turn(first).wake_all() } else { _ = @lines.swap_remove(name) }
-  if @queues.get(name)?.offers.last()?.id is some(newest) and newest > arrival {
+fn SharedBroker.leave_line(edit self, name: Str, arrival: Arrival) {
+  if @lines.leave(name, arrival) is some(first) { on_turn(first).wake_all() }
+
+  // Only a later offer can have been waiting for this publish. With none, a pass would be wasted.
+  if @queues.get(name)?.offers.last()?.arrival is some(newest) and arrival.is_before(newest) {
     @settle_offers(name)
   }
-}
-
-// Whether a message would take a reader past its allowance while it's asking for an earlier one.
-fn overruns(readers: [Reader], asking: Set<ReaderId>, pages: MessagePages) -> Bool {
-  readers.any(reader => {
-    0 < reader.backlog <= reader.allowance and reader.is_short(pages) and asking.has(reader.id)
-  })
 }
 
 fn SharedBroker.publish(edit self, name: Str, message: Message) -> Size {
@@ -198,7 +169,7 @@ fn SharedBroker.has_news(self, name: Str, id: ReaderId) -> Bool {
 
 fn SharedBroker.stop_asking(edit self, name: Str, id: ReaderId) {
   @asking.swap_remove(id)
-  on_answer(name).wake_all()
+  on_obstacle_gone(name).wake_all()
   if @held_back(name) is some(offer) { on_offer(offer).wake_all() }
 }
 
@@ -235,8 +206,8 @@ fn SharedBroker.offer(
   take sender: Sender?,
   socket: net.ConnId?,
 ) -> Ticket {
-  @last_arrival += 1
-  id = @last_arrival
+  @last_offer += 1
+  id = @last_offer
   now = Clock.monotonic()
   deadline = now + wait
   if socket is some(source) { @sockets[id] = source }
@@ -244,7 +215,7 @@ fn SharedBroker.offer(
     @announce(id, :sender_evicted)
   } else {
     @queues.get_or_insert(name, Queue { decided_at: now }).offers
-      .push(Offer { id, message, fallback, deadline, sender })
+      .push(Offer { id, arrival: @lines.next_arrival(), message, fallback, deadline, sender })
 
     // The clock is only read again after this, or an offer with no time to wait would be late.
     if @settle_some(name, now) { @settle_offers(name) }
@@ -289,8 +260,8 @@ fn SharedBroker.settle_some(edit self, name: Str, now: MonotonicTime) -> Bool {
   if listener.is_draining() { return false }
 
   // An offer can't pass a publish, or a stream of them could take all of the room that it needs.
-  eligible = if @lines.get(name)?.first() is some(first) {
-    queue.offers.count(offer => offer.id < first)
+  eligible = if @lines.first(name) is some(first) {
+    queue.offers.count(offer => offer.arrival.is_before(first))
   } else {
     queue.offers.size
   }
@@ -336,7 +307,7 @@ fn SharedBroker.take_offer(edit self, name: Str, id: OfferId) -> Offer? {
   offer = queue.offers.remove(try queue.offers.find_where(each => each.id == id))
   queue.offers.shrink_to_fit()  // A queue mustn't keep the room for a crowd that has gone.
   if queue.offers.is_empty() { _ = @queues.swap_remove(name) }
-  on_answer(name).wake_all()
+  on_obstacle_gone(name).wake_all()
   offer
 }
 

@@ -22,13 +22,21 @@ type Step =
   | leave_line(u8)
   | wait_a_second
 
-// `sender` is a position among the members.
-data Offered { id: OfferId, name: Name, sent: Sent, fallback: Fallback, ends: Int, sender: Int? }
+// `arrival` is the number of its step, and `sender` is a position among the members.
+data Offered {
+  id: OfferId,
+  arrival: Int,
+  name: Name,
+  sent: Sent,
+  fallback: Fallback,
+  ends: Int,
+  sender: Int?,
+}
 
 type Desk {
   model: Model = Model { pool },
   waiting: List<Offered> = [],
-  publishes: List<(Name, Int)> = [],  // those that are waiting, and when each arrived
+  publishes: List<(Name, Int)> = [],  // those that are waiting, and the number of the step of each
   outcomes: Map<OfferId, Outcome> = Map(),
   now: Int = 0,
 }
@@ -43,12 +51,15 @@ fn Desk.is_in_vain(self, offered: Offered) -> Bool {
 }
 
 fn Desk.is_behind_publish(self, offered: Offered) -> Bool {
-  @publishes.any(((name, arrival)) => name == offered.name and arrival < offered.id)
+  @publishes.any(((name, arrival)) => name == offered.name and arrival < offered.arrival)
 }
 
 fn Desk.can_go_in(self, offered: Offered) -> Bool {
   if @is_behind_publish(offered) { return false }
-  if @waiting.any(other => other.name == offered.name and other.id < offered.id) { return false }
+  if @waiting.any(other => other.name == offered.name and other.arrival < offered.arrival) {
+    return false
+  }
+
   @model.short_readers(offered.name, offered.sent).all(at => {
     offered.fallback is :force and (@model.members[at].is_lagging or @cannot_make_room(offered, at))
   })
@@ -131,7 +142,16 @@ fn take_step(
       sender = at.map(index => Sender { topic: desk.model.members[index].name.name, id: index + 1 })
       ticket = Hub.offer(name.name, sent.bytes, fallback, 1s * seconds, sender, none)
       ends = desk.now + seconds
-      desk.waiting.push(Offered { id: ticket.id, name, sent, fallback, ends, sender: at })
+      desk.waiting.push(Offered {
+        id: ticket.id,
+        arrival: number,
+        name,
+        sent,
+        fallback,
+        ends,
+        sender: at,
+      })
+
       tickets.push(ticket)
       name
     }
@@ -168,9 +188,8 @@ fn take_step(
       Name.from_name(ticket.topic)
     }
     :line_up(name) => {
-      place = Hub.line_up(name.name)
-      desk.publishes.push((name, place.arrival))
-      places.push(place)
+      places.push(Hub.line_up(name.name))
+      desk.publishes.push((name, number))
       name
     }
     :leave_line(from_newest) => {

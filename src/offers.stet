@@ -1,4 +1,5 @@
 // Decides when an offered message goes in, and when it's refused. hub.stet keeps the queues.
+import ./lines { Arrival }
 import ./message_lists { pages_in }
 import ./pages { Message, pages_for }
 import ./topic { Reader, ReaderId }
@@ -13,6 +14,7 @@ pub type OfferId = Int
 
 pub data Offer {
   id: OfferId,
+  arrival: Arrival,
   message: Message,
   fallback: Fallback,
   deadline: MonotonicTime,

@@ -7,7 +7,8 @@ fn reader_with(id: ReaderId, allowance: topic.Allowance, backlog: u8) -> Reader 
 fn offer_of(pages: u8, fallback: Fallback, wait: Duration = 1s) -> Offer {
   require pages <= 16
 
-  Offer { id: 0, message: List.filled(Int(pages) * 4096, u8(0)), fallback, deadline: now + wait }
+  message = List.filled(Int(pages) * 4096, u8(0))
+  Offer { id: 0, arrival: Arrival { number: 0 }, message, fallback, deadline: now + wait }
 }
 
 fn sent_by(id: ReaderId, offer: Offer) -> Offer {

@@ -13,6 +13,7 @@ import ./offers { Fallback, Sender }
 import ./pages { Message, max_message_size }
 import ./protocol
 import ./topic { Origin, Policy }
+import ./wakeups
 
 const request_timeout = 60s
 const shutdown_check_interval = 500ms
@@ -227,7 +228,7 @@ fn wait_for_news(edit connection: Connection, member: Membership, deadline: Mono
   while Clock.monotonic() < deadline and not Hub.has_news(member.topic, member.id) {
     if listener.is_draining() { fail listener.EndReason.draining }
     outcome = connection.wait_for(
-      hub.on_message(member.topic),
+      wakeups.on_message(member.topic),
       min(deadline - Clock.monotonic(), shutdown_check_interval),
       () => Hub.has_news(member.topic, member.id),
     )
