@@ -2,6 +2,7 @@
 // step the model tries each waiting offer on each reader.
 import random
 import sim
+import ./broker { Receipt }
 import ./model { Body, Member, Model, Name, Sent, expect_agreement, numbered_message }
 
 const pool = 60
@@ -70,7 +71,7 @@ fn Desk.finish(edit self, offered: Offered, outcome: Outcome) {
   @outcomes[offered.id] = outcome
 }
 
-fn Desk.settle_one(edit self, name: Name) -> Bool {
+fn Desk.advance_once(edit self, name: Name) -> Bool {
   for offered in copy @waiting {
     if offered.sender is some(at) and not @model.members[at].is_connected {
       @finish(offered, :sender_evicted)
@@ -95,14 +96,14 @@ fn Desk.settle_one(edit self, name: Name) -> Bool {
 }
 
 // A change on one topic can reach the other, by disconnecting a reader that has an offer there.
-fn Desk.settle(edit self, first: Name) {
-  while @settle_one(first) {}
-  while Name.all.first_where(name => (copy self).can_settle(name)) is some(name) {
-    while @settle_one(name) {}
+fn Desk.advance(edit self, first: Name) {
+  while @advance_once(first) {}
+  while Name.all.first_where(name => (copy self).can_advance(name)) is some(name) {
+    while @advance_once(name) {}
   }
 }
 
-fn Desk.can_settle(take self, name: Name) -> Bool { @settle_one(name) }
+fn Desk.can_advance(take self, name: Name) -> Bool { @advance_once(name) }
 
 // A connection does nothing else while its offer waits.
 fn Desk.free_member(self, from_newest: u8) -> Int? {
@@ -217,7 +218,7 @@ fn compare_with_model(steps: [Step]) {
   var desk = Desk {}, tickets = List<Ticket>(), places = List<Place>()
   for number, step in steps {
     if take_step(edit desk, edit tickets, edit places, step, number) is some(name) {
-      desk.settle(name)
+      desk.advance(name)
     }
 
     expect_agreement(Hub.report(), desk.model)
@@ -228,7 +229,7 @@ fn compare_with_model(steps: [Step]) {
 
   tickets.clear()
   places.clear()
-  expect Hub.queues.is_empty() and Hub.outcomes.is_empty() and Hub.lines.is_empty()
+  expect Hub.queues.is_empty() and Hub.lines.is_empty()
 }
 
 with Hub = SharedBroker(Broker(pool, 5))
@@ -264,9 +265,9 @@ test "a message isn't forced on a reader that's asking, nor just as its next is 
   for byte in 1..=2 { _ = Hub.publish("news", [u8(byte)]) }
   Hub.ask(id)
   ticket = Hub.offer("news", List.filled(4097, u8(3)), :force, 0s, none, none)
-  expect Hub.queues.get("news")?.held_back == ticket.id
+  expect Hub.queues.held_back("news") == ticket.id
   expect Hub.next("news", id)?.message == [1]
-  expect Hub.queues.get("news")?.held_back == ticket.id and Hub.outcome(ticket.id) is none
+  expect Hub.queues.held_back("news") == ticket.id and Hub.outcome(ticket.id) is none
   if each(true, false) {
     Hub.ask(id)
     expect Hub.next("news", id)?.message == [2]

@@ -1,4 +1,5 @@
-// Decides when an offered message goes in, and when it's refused. hub.stet keeps the queues.
+// Decides when an offered message goes in, and when it's refused. queues.stet acts on that.
+import net
 import ./lines { Arrival }
 import ./message_lists { pages_in }
 import ./pages { Message, pages_for }
@@ -19,6 +20,7 @@ pub data Offer {
   fallback: Fallback,
   deadline: MonotonicTime,
   sender: Sender? = none,
+  socket: net.ConnId? = none,  // the connection that it came on, whose reset withdraws it
 }
 
 // A refusal changes no reader, so many can be decided at once.
@@ -107,7 +109,7 @@ fn Offer.waits_for(self, reader: Reader) -> Bool {
     and (@fallback is :refuse or not (reader.is_lagging or @is_beyond(reader)))
 }
 
-// Whether the reader is short and can't make room. A sender can't read until its offer is settled.
+// Whether the reader is short and can't make room. A sender can't read while its offer waits.
 fn Offer.is_beyond(self, reader: Reader) -> Bool {
   pages = pages_for(@message)
   pages > reader.allowance or (@sender?.id == reader.id and reader.is_short(pages))

@@ -31,9 +31,9 @@ test "an offer goes in just if every reader has room, even with no time to wait"
 test "a small offer passes a large one only when it's forced" {
   readers = [reader_with(1, 2, 1)]
   large = offer_of(2, each(Fallback.all))
-  expect decision([large, offer_of(1, each(Fallback.all))], readers) == :wait
-  expect decision([large, offer_of(1, :refuse, 0s)], readers) == :refuse([1])
-  expect decision([large, offer_of(1, :force, 0s)], readers) == :admit(1)
+  expect decision([copy large, offer_of(1, each(Fallback.all))], readers) == :wait
+  expect decision([copy large, offer_of(1, :refuse, 0s)], readers) == :refuse([1])
+  expect decision([copy large, offer_of(1, :force, 0s)], readers) == :admit(1)
 }
 
 test "offers whose time has run out keep their order" {
@@ -54,7 +54,7 @@ test "no offer waits for a reader that can't make room" {
   refuse = sent_by(sender, offer_of(2, :refuse))
   force = sent_by(sender, offer_of(2, :force))
   expect decision([offer_of(1, :refuse), refuse], [slow, hopeless]) == :refuse([1])
-  expect decision([force], [slow, hopeless]) == :wait
+  expect decision([copy force], [slow, hopeless]) == :wait
   expect decision([force], [hopeless]) == :admit(0)
 }
 

@@ -8,10 +8,11 @@ import server/listener { Connection }
 import ./broker { Request }
 import ./closing
 import ./endings { Ending, Membership }
-import ./hub { Hub, Outcome, Ticket }
+import ./hub { Hub, Ticket }
 import ./offers { Fallback, Sender }
 import ./pages { Message, max_message_size }
 import ./protocol
+import ./queues { Outcome }
 import ./topic { Origin, Policy }
 import ./wakeups
 
@@ -72,7 +73,7 @@ fn run_command(edit connection: Connection, edit membership: Membership?, origin
     :resize(allowance) => connection.send(resize(membership, allowance))
     :publish(name, size) => publish(edit connection, membership, name, size)
     :offer(name, size, wait, fallback) => {
-      ticket = take_offer(edit connection, membership, name, size, wait, fallback)
+      ticket = submit_offer(edit connection, membership, name, size, wait, fallback)
       send_outcome(edit connection, ticket)
     }
     :next(wait) => send_next(edit connection, membership, wait)
@@ -166,7 +167,7 @@ fn publish(edit connection: Connection, membership: Membership?, name: Str, size
 }
 
 // The hub keeps a copy of the message, so this one is dropped before the wait.
-fn take_offer(
+fn submit_offer(
   edit connection: Connection,
   membership: Membership?,
   name: Str,
@@ -193,7 +194,7 @@ fn send_outcome(edit connection: Connection, ticket: Ticket) {
     :sender_reset => fail listener.EndReason.aborted
   }
 
-  // The reply mustn't be kept back while a later command waits. A run of offers that are settled at
+  // The reply mustn't be kept back while a later command waits. A run of offers that are decided at
   // once can share a write, since one that has to wait flushes.
   if at_once is none or not connection.buffered().starts_with("offer ") { connection.flush() }
 }

@@ -4,7 +4,7 @@ import tasks
 import ./harness { Client, connect, expect_line }
 
 // Each sender sends its command twice, with a one-byte message. Once the offer that's being checked
-// is settled, all but `patient` of them reset, to save time.
+// has ended, all but `patient` of them reset, to save time.
 data Crowd { readers: Int, allowance: Int, senders: Int, patient: Int, command: Text }
 
 const publishers = Crowd {
