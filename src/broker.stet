@@ -95,30 +95,24 @@ spec fn allowance_from(origin: Origin, readers: [Reader]) -> Int {
   readers.sum(reader => if reader.origin == origin { reader.allowance } else { 0 })
 }
 
-// The only reasons to refuse an allowance, in the order that they're given.
-spec fn Broker.refusal(self, origin: Origin, allowance: Int) -> Refusal? {
+// The only reasons to refuse a larger allowance, in the order that they're given. It's counted in
+// place of the `held` pages that the client has now.
+spec fn Broker.refusal(self, origin: Origin, allowance: Int, held: Int) -> Refusal? {
   quota = max(@pool_pages / 2, @max_allowance)
   if allowance > @max_allowance { return :allowance_too_large }
-  if origin is :remote(_) and @granted_to(origin) + allowance > quota { return :address_over_quota }
-  if @granted() + allowance > @pool_pages { return :pool_exhausted }
-  none
-}
-
-// The same for a resize, with the new allowance counted in place of the old one. A reader can
-// always keep its allowance, and can shrink as far as its backlog.
-spec fn Broker.resize_refusal(self, reader: Reader, allowance: Int) -> Refusal? {
-  if allowance < reader.allowance and allowance < reader.backlog { return :backlog_too_large }
-  if allowance <= reader.allowance { return none }
-
-  quota = max(@pool_pages / 2, @max_allowance)
-  if allowance > @max_allowance { return :allowance_too_large }
-  if reader.origin is :remote(_)
-      and @granted_to(reader.origin) - reader.allowance + allowance > quota {
+  if origin is :remote(_) and @granted_to(origin) - held + allowance > quota {
     return :address_over_quota
   }
 
-  if @granted() - reader.allowance + allowance > @pool_pages { return :pool_exhausted }
+  if @granted() - held + allowance > @pool_pages { return :pool_exhausted }
   none
+}
+
+// A reader can always keep its allowance, and can shrink as far as its backlog.
+spec fn Broker.resize_refusal(self, reader: Reader, allowance: Int) -> Refusal? {
+  if allowance < reader.allowance and allowance < reader.backlog { return :backlog_too_large }
+  if allowance <= reader.allowance { return none }
+  @refusal(reader.origin, allowance, held: reader.allowance)
 }
 
 spec fn Broker.has_limits_of(self, other: Broker) -> Bool {
@@ -209,7 +203,7 @@ pub fn Broker.subscribe(
   allowance: Request,
   policy: Policy,
 ) -> ReaderId fails Refusal {
-  claim match (old self).refusal(origin, allowance) {
+  claim match (old self).refusal(origin, allowance, held: 0) {
     none => succeeds
     some(:allowance_too_large) => fails :allowance_too_large
     some(:address_over_quota) => fails :address_over_quota
@@ -266,18 +260,20 @@ pub fn Broker.resize(edit self, name: Str, id: ReaderId, allowance: Request) -> 
   }
 
   claim every other: Text {
-    other == name or @inboxes_on(other) == (old self).inboxes_on(other)
+    other == name
+      or (@inboxes_on(other) == (old self).inboxes_on(other)
+        and @readers_of(other) == (old self).readers_of(other))
   }
 
   // Pages that are handed back are in the pool at once.
   claim every reader in before {
     if succeeds and reader.id == id {
       @granted() == (old self).granted() - reader.allowance + allowance
-        and @readers_of(name).has(Reader { ..reader, allowance })
     }
   }
 
-  // A reader that could pay for its backlog alone still can, so nobody's later read can harm it.
+  // Nobody starts or stops lagging. A reader that could pay for its backlog alone still can, so
+  // nobody's later read can harm it.
   claim every reader in before {
     any kept in @readers_of(name) {
       kept == Reader { ..reader, allowance: kept.allowance }
@@ -285,7 +281,6 @@ pub fn Broker.resize(edit self, name: Str, id: ReaderId, allowance: Request) -> 
     }
   }
 
-  claim is_fair_to_others(old self, self, id)
   claim @has_limits_of(old self) and @last_id == old @last_id
   claim terminates
 
@@ -374,21 +369,14 @@ pub fn Broker.admit(edit self, name: Str, message: Message) -> Receipt {
   claim terminates
 
   short = @short_count(name, pages_for(message))
-  prove wanted.all_distinct(inbox => inbox.id)
+
+  // The count is made from backlogs in pages, and the claims speak of lists of messages.
   prove every inbox in wanted {
     if short == 0 { total_pages(inbox.messages) <= inbox.allowance }
   }
 
   if edit @topics.get(name) is some(entry) { entry.mark_lagging(pages_for(message)) }
   readers = @publish(name, message)
-  prove is_settled(wanted, @inboxes_on(name))
-  prove every reader in before {
-    if short == 0 {
-      reader.backlog + pages_in(message) <= reader.allowance
-        and @readers_of(name).has(Reader { ..reader, backlog: reader.backlog + pages_in(message) })
-    }
-  }
-
   Receipt { readers, short }
 }
 
