@@ -1,14 +1,12 @@
 // Checks on real sockets that a reader that's disconnected for not paying gets its last messages
 // and its goodbye, although it goes on asking.
 import tasks
-import ./harness { connect, expect_line }
+import ./harness { connect, expect_line, subscriber }
 
 fn message(number: Int) -> Text { number.zero_pad(4000) }
 
 fn check(name: Str, asked_ahead: Int, pause: Duration, pace: Duration) {
-  var reader = connect(), author = connect()
-  reply = reader.ask("subscribe {name} 16 disconnect\n" + "next 60000\n".repeat(asked_ahead))
-  if not reply.starts_with("ok reader=") { panic("the subscribe got {reply}") }
+  var reader = subscriber("{name} 16 disconnect", asked_ahead), author = connect()
   for number in 0..asked_ahead + 17 {
     expect_line(author.ask("publish {name} 4000\n{message(number)}\n"), "ok readers=1")
     _ = tasks.sleep(2ms)

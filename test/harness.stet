@@ -62,6 +62,38 @@ pub fn Client.ask(edit self, request: [u8]) -> Text {
   @read_line()
 }
 
+// Subscribes on `terms`, and sends `asked_ahead` waiting `next`s in the same write.
+pub fn subscriber(terms: Str, asked_ahead: Size = 0) -> Client {
+  var client = connect()
+  reply = client.ask("subscribe {terms}\n" + "next 60000\n".repeat(asked_ahead))
+  if not reply.starts_with("ok reader=") { panic("the subscribe got {reply}") }
+  client
+}
+
+pub const burst_size = 200
+
+// Has each author send its own command for a burst of five-byte messages, all at about the same
+// time. Each message names its author and its number.
+pub fn send_bursts(edit authors: [Client], commands: [Text]) {
+  bursts = List.filled_by(authors.size, author => {
+    List.filled_by(burst_size, i => "{commands[author]}\n{author}:{i.zero_pad(3)}\n").join("")
+  })
+
+  for i, edit author in authors { author.send_now(bursts[i]) }
+}
+
+// Reads all of the bursts. Each author's messages have to come in order.
+pub fn expect_every_message(edit reader: Client, author_count: Int) {
+  var seen = List.filled(author_count, 0)
+  for _ in 0..author_count * burst_size {
+    expect_line(reader.read_line(), "message 5 lost=0")
+    message = reader.read_line()
+    author = number_in(message.first_bytes(1))
+    expect_line(message, "{author}:{seen[author].zero_pad(3)}")
+    seen[author] += 1
+  }
+}
+
 pub fn expect_line(actual: Str, expected: Str) {
   if actual != expected { panic("expected {expected}, but got {actual}") }
 }

@@ -93,11 +93,7 @@ fn check_blocked_readers(max_clients: Int, reader_count: Int, requests: Str) {
     expect_line(author.ask(publish), "ok readers={reader_count}")
   }
 
-  for edit reader in readers {
-    reader.connection.send(requests)
-    reader.connection.flush()
-  }
-
+  for edit reader in readers { reader.send_now(requests) }
   wait_until_idle(server)
 
   // Nobody was cut off to save memory, and others are still served.

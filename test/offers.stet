@@ -1,16 +1,9 @@
 // Checks offers on real sockets: streams of them, half-closed and reset senders, and a shutdown.
 import net
 import tasks
-import ./harness { Client, connect, expect_line }
+import ./harness { burst_size, connect, expect_every_message, expect_line, send_bursts, subscriber }
 
 const stream_size = 5000
-
-fn subscriber(terms: Str) -> Client {
-  var client = connect()
-  reply = client.ask("subscribe {terms}\n")
-  if not reply.starts_with("ok reader=") { panic("the subscribe got {reply}") }
-  client
-}
 
 fn expect_pool(ending: Str) {
   var monitor = connect()
@@ -48,24 +41,10 @@ fn check_slow_readers_lose_nothing() {
 
 // The reader has asked for every message, so it loses none, whatever mix of senders it meets.
 fn check_reader_that_has_asked(name: Str, commands: [Text]) {
-  var reader =
-    subscriber("{name} 1 disconnect\n" + "next 60000\n".repeat(commands.size * 200).trim())
+  var reader = subscriber("{name} 1 disconnect", asked_ahead: commands.size * burst_size)
   var authors = commands.map(_ => connect())
-  for i, edit author in authors {
-    author.connection.send(
-      List.filled_by(200, n => "{commands[i]}\n{i}:{n.zero_pad(3)}\n").join("")
-    )
-    author.connection.flush()
-  }
-
-  var seen = List.filled(commands.size, 0)
-  for _ in 0..commands.size * 200 {
-    expect_line(reader.read_line(), "message 5 lost=0")
-    message = reader.read_line()
-    author = harness.number_in(message.first_bytes(1))
-    expect_line(message, "{author}:{seen[author].zero_pad(3)}")
-    seen[author] += 1
-  }
+  send_bursts(edit authors, commands)
+  expect_every_message(edit reader, commands.size)
 }
 
 fn check_reset_withdraws() {
