@@ -1,12 +1,12 @@
 // Compares the broker with the model in model.tests.
 import random
-import ./model { Body, Member, Model, Name, expect_agreement, numbered_message }
+import ./model { Body, Model, Name, expect_agreement, max_allowance, numbered_message }
+import ./model_steps {
+  SmallAllowance, compare_next, compare_resize, compare_subscribe, leave_both, refusal_of_resize,
+}
 
 const small_pool = 12
 const large_pool = 60  // That's enough readers for their shares to be rounded.
-const model_max_allowance = 5
-
-type SmallAllowance = Int where 1 <= it <= 6
 
 // A step names a reader by its position among all that ever subscribed, counted from the newest.
 type Step =
@@ -17,30 +17,12 @@ type Step =
   | next(u8)
   | leave(u8)
 
-fn refusal_of_resize(
-  edit broker: Broker,
-  name: Str,
-  id: ReaderId,
-  allowance: Allowance,
-) -> Refusal? {
-  was_there = broker.resize(name, id, allowance) catch refusal { return refusal }
-  expect was_there
-  none
-}
-
 fn take_step(edit broker: Broker, edit model: Model, step: Step) {
   match step {
     :subscribe(name, allowance, policy) => {
-      if allowance > model_max_allowance {
-        expect broker.subscribe(
-          name.name, :this_machine, allowance, policy,
-        ) fails :allowance_too_large
-      } else if model.granted() + allowance > model.pool {
-        expect broker.subscribe(name.name, :this_machine, allowance, policy) fails :pool_exhausted
-      } else {
-        model.members.push(Member { name, allowance, policy })
-        expect broker.subscribe(name.name, :this_machine, allowance, policy) == model.members.size
-      }
+      compare_subscribe(edit model, name, allowance, policy, () => {
+        broker.subscribe(name.name, :this_machine, allowance, policy)
+      })
     }
     :publish(name, body) => {
       sent = numbered_message(body, model.sent.size)
@@ -52,30 +34,21 @@ fn take_step(edit broker: Broker, edit model: Model, step: Step) {
     }
     :resize(from_newest, allowance) => {
       at = model.position(from_newest) else return
-      name = model.members[at].name
-      if model.members[at].is_connected {
-        expect refusal_of_resize(edit broker, name.name, at + 1, allowance)
-          == model.resize(at, allowance, model_max_allowance)
-      } else {
-        expect not broker.resize(name.name, at + 1, allowance)
-      }
+      compare_resize(edit model, at, allowance, (name, id) => broker.resize(name, id, allowance))
     }
     :next(from_newest) => {
       at = model.position(from_newest) else return
-      expect broker.next(model.members[at].name.name, at + 1) == model.next(at)
+      compare_next(edit model, at, (name, id) => broker.next(name, id))
     }
     :leave(from_newest) => {
       at = model.position(from_newest) else return
-      broker.leave(model.members[at].name.name, at + 1)
-      model.disconnect(at)
+      leave_both(edit model, at, (name, id) => broker.leave(name, id))
     }
   }
-
-  model.settle()
 }
 
 fn compare_with_model(pool: Pages, steps: [Step]) {
-  var broker = Broker(pool, model_max_allowance), model = Model { pool }
+  var broker = Broker(pool, max_allowance), model = Model { pool }
   for step in steps {
     take_step(edit broker, edit model, step)
     expect_agreement(broker.report(), model)
@@ -92,11 +65,11 @@ fn crowded_step(edit rng: random.Rng) -> Step {
   match rng.below(25) {
     0..=3 => :subscribe(name, 1 + rng.below(3), Policy.all[rng.below(2)])
     4..=7 => :publish(name, :short)
-    8..=10 => :publish(name, Body.all[rng.below(5)])
+    8..=10 => :publish(name, Body.all[rng.below(Body.all.size)])
     11..=17 => :next(u8(rng.below(8)))
     18..=19 => :leave(u8(rng.below(40)))
-    20..=22 => :resize(u8(rng.below(8)), 1 + rng.below(6))
-    else => :admit(name, Body.all[rng.below(5)])
+    20..=22 => :resize(u8(rng.below(8)), 1 + rng.below(max_allowance + 1))
+    else => :admit(name, Body.all[rng.below(Body.all.size)])
   }
 }
 
@@ -139,17 +112,17 @@ test "another machine can always have the largest allowance" {
 
 // This doesn't use the model, which shares the broker's idea of which resizes are safe.
 test "no run of resizes costs anyone a message, if all of them went in with nobody short" {
-  var rng = random.new(u64(each(0..100))), broker = Broker(20, 5)
+  var rng = random.new(u64(each(0..100))), broker = Broker(20, max_allowance)
   for id in 1..=4 {
     _ = broker.subscribe("news", :this_machine, id, Policy.all[rng.below(2)])
   }
 
   for number in 0..300 {
     id = 1 + rng.below(4)
-    sent = numbered_message(Body.all[rng.below(5)], number)
+    sent = numbered_message(Body.all[rng.below(Body.all.size)], number)
     match rng.below(3) {
       0 => {
-        _ = refusal_of_resize(edit broker, "news", id, 1 + rng.below(5))
+        _ = refusal_of_resize(() => broker.resize("news", id, 1 + rng.below(max_allowance)))
       }
       1 => { expect broker.next("news", id)?.lost == 0 }
       else => if broker.short_count("news", pages_for(sent.bytes)) == 0 {
@@ -164,7 +137,7 @@ test "no run of resizes costs anyone a message, if all of them went in with nobo
 // The readers here come to rely on sharing, and some lose messages.
 test "no resize changes any backlog, or disconnects anyone" {
   var rng = random.new(u64(each(0..100)))
-  var broker = Broker(small_pool, model_max_allowance), model = Model { pool: small_pool }
+  var broker = Broker(small_pool, max_allowance), model = Model { pool: small_pool }
   for _ in 0..200 {
     step = crowded_step(edit rng)
     before = holdings(broker)

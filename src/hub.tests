@@ -1,13 +1,13 @@
-// Compares the hub's offers with a model that's written from the rules in NOTES.md. After every
+// Compares the hub's offers with a model that's written from the rules in README.md. After every
 // step the model tries each waiting offer on each reader.
 import random
 import sim
 import ./broker { Receipt }
-import ./model { Body, Member, Model, Name, Sent, expect_agreement, numbered_message }
+import ./model { Body, Model, Name, Sent, expect_agreement, max_allowance, numbered_message }
+import ./model_steps { SmallAllowance, compare_next, compare_resize, compare_subscribe, leave_both }
 
 const pool = 60
 
-type SmallAllowance = Int where 1 <= it <= 5
 type Seconds = Int where 0 <= it <= 3
 
 // A step names a reader, an offer or a waiting publish by its position, counted from the newest.
@@ -111,12 +111,6 @@ fn Desk.free_member(self, from_newest: u8) -> Int? {
   if @waiting.any(offered => offered.sender == at) { none } else { at }
 }
 
-fn refusal_of_resize(name: Str, id: ReaderId, allowance: Request) -> Refusal? {
-  was_there = Hub.resize(name, id, allowance) catch refusal { return refusal }
-  expect was_there
-  none
-}
-
 // Returns the topic that the step changed.
 fn take_step(
   edit desk: Desk,
@@ -127,9 +121,10 @@ fn take_step(
 ) -> Name? {
   match step {
     :subscribe(name, allowance, policy) => {
-      if desk.model.granted() + allowance > pool { return none }
-      desk.model.members.push(Member { name, allowance, policy })
-      expect Hub.subscribe(name.name, :this_machine, allowance, policy) == desk.model.members.size
+      compare_subscribe(edit desk.model, name, allowance, policy, () => {
+        Hub.subscribe(name.name, :this_machine, allowance, policy)
+      })
+
       name
     }
     :publish(name, body) => {
@@ -158,27 +153,17 @@ fn take_step(
     }
     :resize(from_newest, allowance) => {
       at = try desk.free_member(from_newest)
-      name = desk.model.members[at].name
-      if desk.model.members[at].is_connected {
-        expect refusal_of_resize(name.name, at + 1, allowance)
-          == desk.model.resize(at, allowance, 5)
-      } else {
-        expect not Hub.resize(name.name, at + 1, allowance)
-      }
-
-      name
+      compare_resize(edit desk.model, at, allowance, (name, id) => Hub.resize(name, id, allowance))
+      desk.model.members[at].name
     }
     :next(from_newest) => {
       at = try desk.free_member(from_newest)
-      name = desk.model.members[at].name
-      expect Hub.next(name.name, at + 1) == desk.model.next(at)
-      name
+      compare_next(edit desk.model, at, (name, id) => Hub.next(name, id))
+      desk.model.members[at].name
     }
     :leave(from_newest) => {
       at = try desk.free_member(from_newest)
-      Hub.leave(desk.model.members[at].name.name, at + 1)
-      desk.model.disconnect(at)
-      desk.model.settle()
+      leave_both(edit desk.model, at, (name, id) => Hub.leave(name, id))
       desk.model.members[at].name
     }
     :withdraw(from_newest) => {
@@ -232,23 +217,23 @@ fn compare_with_model(steps: [Step]) {
   expect Hub.queues.is_empty() and Hub.lines.is_empty()
 }
 
-with Hub = SharedBroker(Broker(pool, 5))
+with Hub = SharedBroker(Broker(pool, max_allowance))
 
 test "offers agree with a plain model" (steps: List<Step>) { compare_with_model(steps) }
 
 // Generated steps seldom leave several offers waiting, so these are weighted toward that.
 fn busy_step(edit rng: random.Rng) -> Step {
   name: Name = if rng.below(4) == 0 { :sport } else { :news }
-  body: Body = if rng.below(2) == 0 { :short } else { Body.all[rng.below(5)] }
+  body: Body = if rng.below(2) == 0 { :short } else { Body.all[rng.below(Body.all.size)] }
   sender: u8? = if rng.below(3) == 0 { u8(rng.below(4)) } else { none }
   match rng.below(37) {
-    0..=1 => :subscribe(name, 1 + rng.below(5), Policy.all[rng.below(2)])
+    0..=1 => :subscribe(name, 1 + rng.below(max_allowance), Policy.all[rng.below(2)])
     2..=3 => :publish(name, body)
     4..=13 => :offer(name, body, Fallback.all[rng.below(2)], rng.below(4), sender)
     14..=24 => :next(u8(rng.below(6)))
     25..=26 => :leave(u8(rng.below(8)))
     27 => :withdraw(u8(rng.below(4)))
-    28..=31 => :resize(u8(rng.below(6)), 1 + rng.below(5))
+    28..=31 => :resize(u8(rng.below(6)), 1 + rng.below(max_allowance))
     32 => :line_up(name)
     33..=34 => :leave_line(u8(rng.below(4)))
     else => :wait_a_second

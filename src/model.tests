@@ -7,6 +7,8 @@ import ./topic { Delivery, Policy }
 
 const unit: i128 = 9_690_712_164_777_231_700_912_800  // Every number up to 60 divides this.
 
+pub const max_allowance = 5
+
 pub type Name = news | sport
 pub type Body = empty | short | full_page | just_over_a_page | three_pages
 
@@ -53,7 +55,7 @@ pub fn Model.short_readers(self, name: Name, sent: Sent) -> List<Int> {
   })
 }
 
-pub fn Model.granted(self) -> Int {
+fn Model.granted(self) -> Int {
   @members.sum(member => if member.is_connected { member.allowance } else { 0 })
 }
 
@@ -62,12 +64,12 @@ fn Model.used(self) -> Int {
   held.keys().sum(message => @sent[message].pages)
 }
 
-pub fn Model.disconnect(edit self, at: Int) {
+fn Model.disconnect(edit self, at: Int) {
   @members[at].is_connected = false
   @members[at].unread.clear()
 }
 
-pub fn Model.settle(edit self) {
+fn Model.settle(edit self) {
   while @members.find_where(member => @charge(member) > member.allowance * unit) is some(at) {
     if @members[at].policy is :disconnect {
       @disconnect(at)
@@ -81,6 +83,19 @@ pub fn Model.settle(edit self) {
 pub fn numbered_message(body: Body, number: Int) -> Sent {
   (size, pages) = size_and_pages(body)
   Sent { bytes: List.filled_by(size, at => u8((at + number) % 251)), pages }
+}
+
+// Returns why it's refused, if it is.
+pub fn Model.subscribe(edit self, name: Name, allowance: Int, policy: Policy) -> Refusal? {
+  if allowance > max_allowance { return :allowance_too_large }
+  if @granted() + allowance > @pool { return :pool_exhausted }
+  @members.push(Member { name, allowance, policy })
+  none
+}
+
+pub fn Model.leave(edit self, at: Int) {
+  @disconnect(at)
+  @settle()
 }
 
 pub fn Model.publish(edit self, name: Name, sent: Sent) -> Size {
@@ -113,7 +128,7 @@ pub fn Model.next(edit self, at: Int) -> Delivery? {
 }
 
 // Returns why it's refused, if it is.
-pub fn Model.resize(edit self, at: Int, allowance: Int, max_allowance: Int) -> Refusal? {
+pub fn Model.resize(edit self, at: Int, allowance: Int) -> Refusal? {
   member = @members[at]
   if allowance > max_allowance { return :allowance_too_large }
   if @granted() - member.allowance + allowance > @pool { return :pool_exhausted }
