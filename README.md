@@ -1,25 +1,65 @@
 # Fixed Memory Event Broker
 
-A TCP broker that keeps one copy of each message in a fixed pool of 4096-byte pages. Each reader has
-an allowance from the pool, and a message's pages are charged in equal shares to those who have yet
-to read it, so the shares rise as faster readers finish. A reader who can't pay loses its oldest
-messages or is disconnected, as it chose when it subscribed. A reader can change its allowance as it
-goes, and a publisher can wait for room, so that it harms no reader. Nothing is saved, and there's
-no sign-in.
+This is a TCP server that passes messages from publishers to the readers of a topic, using a fixed
+amount of memory. It's for people who want to try an event service in which no client can exhaust
+memory at another's expense. It stores each message once, and makes slow readers pay for the memory
+that they hold. Nothing is saved to disk. There's no sign-in, so anyone who can connect may publish,
+subscribe and see everyone's charges.
+
+## How it works
+Messages are kept in a *pool* of 4096-byte pages, and each takes at least one whole page. A client is
+one connection, and it becomes a *reader* by subscribing to one topic. Every reader has three amounts,
+all in pages:
+- Its *allowance* is the part of the pool that it asked for. It can change that as it goes.
+- Its *backlog* is the full size of the messages that it has yet to read.
+- Its *charge* is its share of those messages. Each one's cost is divided equally among the readers
+  who have yet to read it, so the shares rise as faster readers finish.
+
+A reader whose charge would exceed its allowance *can't pay*. It then loses its oldest messages
+(`drop`) or its connection (`disconnect`), as it chose when it subscribed. A charge is never more than
+the backlog, so a reader whose backlog fits its allowance can always pay, whatever the others do.
 
 ## Running it
+Build the broker, and start it:
 
     stet build
     tmp/main --listen 127.0.0.1:7400
 
-| Option | Default | |
+| Option | Default | Meaning |
 |-|-|-|
 | `--pages N` | 16384 (64 MiB) | The size of the pool, which is allocated at the start |
-| `--max-allowance N` | a quarter of the pool | The most pages that one reader may ask for |
+| `--max-allowance N` | a quarter of the pool, rounded up | The most pages that one reader may ask for |
 | `--max-clients N` | 1024 | The most connections at once, up to 4096, counting any that have ended with replies undelivered |
 
-In bash, this has two readers share two messages, with an allowance of one page each. When the first
-reads one, the second would owe a page and a half, so it loses its oldest.
+It runs until it gets SIGTERM. It exits with 2 for a bad option, and with 1 if it can't listen.
+
+Run each of these examples in bash, in a second terminal, against a broker that has just started.
+
+### A publisher that loses nothing
+The reader on descriptor 3 has room for one message, and the publisher on descriptor 4 *offers* it
+two. The second offer waits, for up to a minute, until the reader has taken the first.
+
+    exec 3<>/dev/tcp/127.0.0.1/7400 4<>/dev/tcp/127.0.0.1/7400
+    echo 'subscribe news 1 drop' >&3; head -n 1 <&3
+    printf 'offer news 3 60000 refuse\none\n' >&4; head -n 1 <&4
+    printf 'offer news 3 60000 refuse\ntwo\n' >&4
+    echo next >&3; head -n 2 <&3
+    head -n 1 <&4
+    echo next >&3; head -n 2 <&3
+
+It prints the following, in which `short=0` means that every reader had room for the message:
+
+    ok reader=1
+    ok readers=1 short=0
+    message 3 lost=0
+    one
+    ok readers=1 short=0
+    message 3 lost=0
+    two
+
+### A slow reader that pays
+Here two readers have one page each, and share two messages that are *published* without waiting for
+room. When the first reads one, the second would owe a page and a half, so it loses its oldest.
 
     exec 3<>/dev/tcp/127.0.0.1/7400 4<>/dev/tcp/127.0.0.1/7400
     echo 'subscribe news 1 drop' >&3; head -n 1 <&3
@@ -41,13 +81,24 @@ It prints:
     message 3 lost=1
     two
 
+### Choosing how to send
+- **Choose `publish`** when the publisher mustn't wait for a slow reader, as with readings that soon
+  go stale. It may *overrun* a reader, which means taking its backlog past its allowance, even with
+  one large message.
+- **Choose `offer` with `refuse`** when no reader may lose a message. The publisher goes at the pace
+  of the slowest reader, and is told if a message didn't go in, so that it can offer it again. Readers
+  are only safe if all of the topic's publishers do this.
+- **Choose `offer` with `force`** when slow readers deserve some time, but one that's stuck mustn't
+  stop the rest. The message goes in when that time is up, and may then overrun a reader.
+
 ## The protocol
-A command is a line of up to 256 bytes. Commands may be pipelined, and are answered in order.
+A command is a line of up to 256 bytes, in which case matters and extra spaces don't. Commands may be
+pipelined, and are answered in order.
 
 | Command | Reply |
 |-|-|
 | `subscribe TOPIC PAGES drop` or `subscribe TOPIC PAGES disconnect` | `ok reader=ID`. The connection reads that topic from now until it closes, with an allowance of PAGES |
-| `resize PAGES` | `ok allowance=N`. The reader's allowance is now PAGES, and it keeps its id, topic and policy |
+| `resize PAGES` | `ok allowance=N`. The reader's allowance is now PAGES |
 | `publish TOPIC SIZE`, then SIZE bytes and a newline | `ok readers=N`. Any connection may publish, and it costs the publisher nothing |
 | `offer TOPIC SIZE MS refuse` or `offer TOPIC SIZE MS force`, then SIZE bytes and a newline | `ok readers=N short=K` or `error no-room short=K`. It's a publish that waits up to MS, at most 60000, for its readers to have room |
 | `next`, or `next MS` to wait up to 60000 ms | `message SIZE lost=N`, then the bytes and a newline, or `none lost=N`. The reader stops paying for that message. N counts those that it lost since its last `next` |
@@ -57,8 +108,8 @@ To keep up with bursts, a reader can send many `next MS` commands ahead. A publi
 the broker to answer them, if it would otherwise take that reader past its allowance. It never waits
 for a client to send or read.
 
-A topic is 1 to 128 visible ASCII characters. A message is up to 65536 bytes, and takes whole pages,
-at least one. PAGES is any positive whole number that fits the line.
+A topic is 1 to 128 visible ASCII characters, and a message is up to 65536 bytes. PAGES is any positive
+whole number that fits the line.
 
 `error CODE` refuses one command: `already-subscribed`, `not-subscribed`, `allowance-too-large`,
 `pool-exhausted`, `address-over-quota`, `backlog-too-large` or `no-room`. `bye CODE` ends the
@@ -77,9 +128,9 @@ Whether a reader can pay is always decided by its exact share.
 ### Offers
 A reader is *short* if its whole backlog plus the offered message, with no sharing counted, exceeds
 its allowance. An offer goes in as soon as no reader of its topic is short, and after the topic's
-earlier offers and publishes. Until then it holds up its own connection's later commands and the
-topic's later offers. K is the number of readers that were short when it went in or was refused, so
-it may be 0 for one that ran out of time behind others.
+earlier offers and publishes. Until then it holds up only its own connection's later commands and the
+topic's later offers. Its time runs from when it was read whole. K is the number of readers that were
+short when it went in or was refused, so it may be 0 for one that ran out of time behind others.
 
 | | `refuse` | `force` |
 |-|-|-|
@@ -96,8 +147,9 @@ its connection, whatever it's waiting behind.
 
 ### Resizing
 `resize` doesn't wait. Only the extra pages have to be available, and pages that are handed back can
-be granted to anyone at once. Asking for the same allowance succeeds. A refusal changes nothing, and
-is the first of these that applies:
+be granted to anyone at once. The reader keeps its id, topic and policy, and whether it's lagging.
+Asking for the same allowance always succeeds, and so does asking for less that still covers the
+backlog. A refusal changes nothing, and is the first of these that applies:
 
 | `error` | When |
 |-|-|
@@ -107,7 +159,8 @@ is the first of these that applies:
 
 So a `resize` never costs anyone a message or a connection. Growing doesn't bring back lost messages,
 which the next `next` still reports. Waiting offers are judged by the new allowance at once, so a
-`force` offer that no longer has anyone to wait for goes in, and may overrun a reader.
+`force` offer that no longer has anyone to wait for goes in. It may overrun a reader, and that loss is
+the forced message's.
 
 ### Warnings
 - A publisher that closes without reading its replies can lose messages: only `ok` says that one went
@@ -137,97 +190,112 @@ buffers small, so a connection carries at most about 128 KiB in each round trip.
 more may be open while they're turned away or closed.
 
 ## What's proved, and what's tested
+`stet prove --thorough` checks the proofs, and `stet test --thorough --scripts` runs the tests.
+
+### The main promises
 These are proved of the broker's state, for any run of subscribes, resizes, publishes, offers that go
-in, reads and departures:
-- A `stats` report lists each reader once, and its charges add up exactly to the pages that are
-  missing from the pool. Each is that reader's equal share of the pages that it holds, rounded up or
-  down to a 720720th.
-- A topic holds just as many pages as its longest backlog, and every other page is in the pool. No
-  page holds more than 4096 bytes.
-- A reader whose backlog fits its allowance stays subscribed and keeps those same messages, whatever
-  anyone else does, until a new message takes it over that allowance. Its own `next` costs it only
-  the one message.
-- An offered message that goes in with `short=0` costs no reader anything that it had, and leaves
-  every backlog on its topic within its allowance. A later `publish` or forced message can still
-  overrun them. For a message that goes in, `short=K` counts exactly the readers that were short.
-- A reader loses something only when it can't pay its exact share, and no more than it has to: no
-  other choice of losses that lets everyone pay would have left it more.
-- A reader that chose `drop` loses only its oldest messages, and is never disconnected for not
-  paying. One that chose `disconnect` never misses a message while it stays.
-- `next` takes the reader's oldest message, byte for byte, with the count of those that it lost just
-  before. So messages come whole, once and in order, and nothing on another topic affects them.
-- Nobody owes or is charged more than its allowance, the allowances never add up to more than the
-  pool, and there are always free pages for a new message.
-- A subscribe is accepted, on the terms that it asked for and with an id that's never been used,
-  unless the allowance is too large, its address is over its quota or the pool is exhausted.
-- A resize is refused only for those three reasons, with the new allowance counted in place of the
-  old, or because it's to less than both the reader's allowance and its backlog. That one is always
-  refused, and a refusal changes nothing.
-- A resize that's accepted sets that reader's allowance and nobody else's, and pages that it hands
-  back can be granted at once. Every reader stays, with just the messages that it had, and a backlog
-  that fitted its allowance still does.
-- Every operation ends, however many losses it sets off.
-- A reply to `next` is at most 256 bytes more than its message, and one to `stats` is at most 256
-  bytes times its number of lines, given names of up to 128 bytes.
-- No index or sum in the program goes out of range, apart from counting past 2^63.
+in, reads and departures.
+- **The charges add up exactly to the pages in use.** A `stats` report lists each reader once, and
+  its charges add up to the pages that are missing from the pool.
+- **A page is freed when its last reader lets go.** A topic holds just as many pages as its longest
+  backlog, and every other page is in the pool.
+- **A reader that could afford its backlog alone loses nothing because of someone else.** It stays
+  subscribed and keeps those same messages, until a new message takes it over its allowance. Its own
+  `next` costs it only the one message.
+- **A message's cost is divided equally.** Each charge is that reader's equal share of the pages that
+  it holds, rounded up or down to a 720720th.
+- **A reader that can't pay loses what it chose to.** With `drop` it loses only its oldest messages,
+  and is never disconnected for not paying. With `disconnect` it never misses a message while it stays.
+- **Nobody can use up another's part of the pool.** Nobody owes or is charged more than its allowance,
+  the allowances never add up to more than the pool, and there are always free pages for a new
+  message. The memory outside the pool is only tested.
 
-Apart from the last two, those proofs stop at `Broker`, in broker.stet. They don't say that a reply
-reaches its client: a message counts as read once `next` takes it, even if the connection then ends.
+### The other proofs
+These are proved of the same state.
 
-These are proved of the function that decides what to do next with a topic's waiting offers, in
-offers.stet:
+| Subject | What's proved |
+|-|-|
+| Losses | A reader loses something only when it can't pay its exact share. No other choice of losses that lets everyone pay would have left it more. |
+| Reading | `next` takes the reader's oldest message, byte for byte, with the count of those that it lost just before. So messages come whole, once and in order, and nothing on another topic affects them. |
+| Offered messages | `short=K` counts exactly the readers that were short of room for a message that goes in. With `short=0`, it costs no reader anything that it had, and leaves every backlog on its topic within its allowance. A later `publish` or forced message can still overrun them. |
+| Subscribing | A subscribe is accepted, on its own terms and with an id that's never been used, unless the allowance is too large, its address is over its quota or the pool is exhausted. |
+| A refused resize | A resize is refused only for those three reasons, or because it's to less than both the reader's allowance and its backlog. That one is always refused, and a refusal changes nothing. |
+| A granted resize | It sets that reader's allowance and nobody else's, and pages that it hands back can be granted at once. Every reader stays, with just the messages that it had, and a backlog that fitted its allowance still does. |
+| Pages | No page holds more than 4096 bytes. |
+| Finishing | Every operation ends, however many losses it sets off. |
+
+All of those proofs stop at `Broker`, in broker.stet. They don't say that a reply reaches its client:
+a message counts as read once `next` takes it, and isn't sent again if the connection then ends.
+
+Four things are proved of the function that decides what to do next with a topic's waiting offers:
 - It lets an offer in only if it's first and has no reader to wait for, or if it's a `force` offer
   that's out of time, and never one that it's told is behind a publish. A `refuse` offer is never let
   in while a reader is short, or out of turn.
-- A `refuse` offer that's past its time is refused before any offer is let in, whatever is ahead of it.
+- It refuses a `refuse` offer that's past its time before it lets any offer in.
 - It refuses no other offer but a `refuse` offer that can't go in, and then only if its time is just
   up or a short reader can't make room for it.
 - It leaves them all waiting only if there's none to let in or refuse by those rules.
 
-The proofs rely on the claims of Stet's own libraries. These are only tested:
-- **The queues of offers.** hub.stet has to ask for that decision after every change and when an
-  offer's time runs out, and carry it out once. src/hub.tests compares that with a plain model, along
-  with withdrawals, which offers are behind a publish, who is lagging, a refusal's `short=K`, and that
-  a waiting offer changes nothing.
-- **Offers to a busy topic.** src/talk.tests checks that a refusal comes on time and that a reset
-  withdraws an offer, behind each kind of wait. test/busy.stet does so with a thousand real clients.
-- **The connections.** Reading commands, passing them to the broker, the text of replies, waiting,
-  waking an evicted reader, timeouts, slow readers, shutdown and clients that act at once are tested
-  on a simulated network. So is each way for a connection to end, with its last replies delivered or
-  discarded, and test/evictions.stet checks an evicted reader's on real sockets. Telling a local
-  address from a remote one has unit tests.
-- **Memory outside the pool.** test/memory.stet checks the built broker against the bounds above,
-  with the pool full and every reader blocked, and with the largest offer waiting on every
-  connection. It checks the size of one socket, and how many hold replies once their connections
-  have ended. It's skipped on a machine without /proc.
-- **Bursts.** test/bursts.stet checks that readers who have asked ahead lose nothing, and
-  test/offers.stet that slow readers lose nothing of a stream of offers.
-- **Full size.** test/run.stet fills the pool with the largest messages, for 1000 readers, and
-  then resizes some.
+Two more proofs are about sizes:
+- A reply to `next` is at most 256 bytes more than its message, and one to `stats` is at most 256
+  bytes times its number of lines, given names of up to 128 bytes.
+- No index or sum in the program goes out of range, apart from counting past 2^63.
 
-The broker is also compared with a plain model that bills each message separately, which checks the
-proved rules again, with enough readers to round the shares.
+The proofs rely on the claims of Stet's own libraries.
 
-How long an operation takes is neither proved nor tested, and every client waits while one runs. It's
-one pass over the topic's readers for each round of losses. The slowest that has been measured is a
-chain in which each disconnection causes the next: about 30 ms for 1000 readers, and 250 ms for 4090.
-Each `next` is such a pass, so one message takes about as long as that to reach that many readers.
-Nothing limits a client's pace either: 1000 readers that ask for `stats` at once delay the rest by
-about 400 ms. While offers wait, each change to their topic also takes a pass over them. 4090 of the
-largest delay the rest by up to 1.3 s if they arrive at once, and by 200 ms if they're settled at
-once. An ended connection is checked 20 times a second until its replies are gone, which takes 40% of
-a core for 4096 of them.
+### What's only tested
+| Subject | What the tests check | Where |
+|-|-|-|
+| The connections | On a simulated network, they check commands, the text of replies, waiting, evictions, timeouts, slow readers, shutdown and clients that act at once. They also check each way for a connection to end, with its last replies delivered or discarded. | src/scenes/ |
+| Starting | A bad option or a port that's in use stops the broker. | src/main.tests |
+| Addresses | A local address is told from a remote one. | src/talk.stet |
+| The queues of offers | The decision about offers is asked for after every change and when time runs out, and is carried out once. A plain model checks that, along with withdrawals, which offers are behind a publish, who is lagging, a refusal's `short=K`, and that a waiting offer changes nothing. | src/hub.tests |
+| Offers to a busy topic | A refusal comes on time and a reset withdraws an offer, behind each kind of wait, and among a thousand real clients. | src/talk.tests, test/busy.stet |
+| Bursts | Readers that have asked ahead lose nothing, and slow readers lose nothing of a stream of offers. | test/bursts.stet, test/offers.stet |
+| Evictions | An evicted reader gets its last replies on real sockets. | test/evictions.stet |
+| Memory outside the pool | The broker keeps to the bounds above with the pool full and every reader blocked, and with the largest offer waiting on every connection. The size of one socket is checked too, and how many hold replies once their connections have ended. This is skipped on a machine without /proc. | test/memory.stet |
+| Full size | The pool is filled with the largest messages for 1000 readers, and then some of them resize. | test/run.stet |
+
+src/broker.tests also checks the proved rules again, against a plain model that bills each message
+separately, with enough readers to round the shares.
+
+## Speed
+How long an operation takes is neither proved nor tested. Every client waits while one runs, and
+nothing limits a client's pace. Each `next`, and each round of losses, takes one pass over the topic's
+readers. While offers wait, each change to their topic also takes a pass over them. These are the
+worst cases that have been measured:
+
+| Case | Cost |
+|-|-|
+| Each disconnection in a chain causes the next | About 30 ms for 1000 readers, and 250 ms for 4090 |
+| One message goes to that many readers | About the same |
+| 1000 readers ask for `stats` at once | The rest wait about 400 ms |
+| 4090 of the largest offers arrive at once | The rest wait up to 1.3 s |
+| Those offers all end at once | The rest wait 200 ms |
+| 4096 ended connections have replies left, and each is checked 20 times a second | 40% of a core |
 
 ## The code
-| In src/ | |
+NOTES.md has the rules that must always hold, and the smaller ones that aren't given here.
+
+| In src/ | What it's for |
 |-|-|
-| pages.stet | The pool, and the log of pages that holds a topic's messages |
-| billing.stet, fraction.stet | Each reader's charge, from the sizes of the backlogs |
-| topic.stet | A topic's readers, and what happens to those who can't pay |
-| broker.stet | All of the topics, and the granting of allowances |
+| main.stet | The options, and starting the listener |
+| protocol.stet | The wire format |
+| talk.stet | One connection's commands |
+| endings.stet | How a connection ends, and what its client is told |
+| closing.stet | Keeping a connection that has ended until its replies are delivered or discarded |
+| hub.stet | Sharing the broker among connections, and following each change through to those it affects |
+| wakeups.stet | What a connection can wait for |
+| lines.stet | The publishes that are waiting for their turn |
+| queues.stet | The waiting offers, and their outcomes |
 | offers.stet | When an offer goes in, waits or is refused |
-| hub.stet | Shares the broker among connections, wakes them, has publishers take turns, and keeps the waiting offers |
-| protocol.stet, talk.stet | The wire format, and one connection's loop |
-| closing.stet | Keeps a connection that has ended until its replies are delivered or discarded |
+| broker.stet | All of the topics, and the granting of allowances |
+| topic.stet | A topic's readers, and what happens to those who can't pay |
+| billing.stet, fraction.stet | Each reader's charge, from the sizes of the backlogs |
+| pages.stet | The pool, and the log of pages that holds a topic's messages |
 | shares.stet, message_lists.stet, fairness.stet | What the claims mean by a share, a backlog's messages and a fair loss. None of this runs |
 | proofs/ | Lemmas |
+| scenes/ | Tests of the whole broker, by subject. They use the servers in main.tests and the helpers in scenes/client.tests |
+| model.tests, model_steps.tests | The plain model, and the steps that compare the broker and the hub with it |
+
+The scripts in test/ run the built broker on real sockets, and share test/harness.stet.
